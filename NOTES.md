@@ -1,0 +1,14 @@
+# Notes
+
+## Open questions
+- **How many items are "enough"?** Taken to be as many as would span the container at the preferred large width, with their gaps. Fewer keep that width, start at the left edge and don't scroll.
+- **What unit are sizes in?** Whole numbers, in a unit that the caller chooses, since floats can't add up exactly. So "continuously" means that one unit of scrolling moves nothing by more than one unit.
+- **Which edge gets the hint?** Both, whenever items are hidden beyond them.
+
+## Rules that must always hold
+1. Wherever the carousel rests, the items and gaps fill my container exactly, if I have enough items.
+2. I can bring any item to rest at full size, including the first and the last.
+3. Items never overlap.
+4. Nothing jumps: no edge moves farther than I scrolled, or against the way that I scrolled.
+5. A picture is cropped and never stretched, and its mask never reaches outside it.
+6. When items are hidden beyond an edge, a sliver rests at that edge, if my container has room for slivers.
