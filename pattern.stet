@@ -1,0 +1,68 @@
+// The row of slots that items rest in, and where each slot lies as the row shifts.
+//
+// The large slots are always together. The others are the side slots, and a pattern's shift is how
+// many of those come before the large ones:
+//
+//     shift 0   L L M S S    the start of the strip
+//     shift 1   S L L M S    the usual shift
+//     shift 2   S M L L S
+//     shift 3   S S M L L    the end of the strip
+
+// The largest length or count. A strip's length is one times the other, and has to fit in an Int.
+pub const limit = 1_000_000_000
+
+pub type Count = Int where 0 <= it <= limit
+pub type Gap = Int where 0 <= it <= limit
+pub type Length = Int where 1 <= it <= limit
+
+// How many slots there are of each size, and how wide they are.
+pub data Pattern {
+  large_count: Count,
+  large_width: Length,
+  medium_count: Count,
+  medium_width: Length,
+
+  // The first medium slot is this much wider than the rest, which lets them share an odd width.
+  medium_extra: Int where 0 <= it <= 1,
+  small_count: Int where 0 <= it <= 2,
+  small_width: Length,
+  gap: Gap,
+} where small_width <= medium_width and medium_width + medium_extra <= large_width
+
+pub fn Pattern.slot_count(self) -> Int { @large_count + @side_count() }
+
+internal fn Pattern.side_count(self) -> Int { @medium_count + @small_count }
+
+// The width of all the slots and the gaps between them.
+pub spec fn Pattern.width(self) -> Int {
+  @large_count * @large_width
+    + @medium_count * @medium_width
+    + min(@medium_count, @medium_extra)
+    + @small_count * @small_width
+    + (@slot_count() - 1) * @gap
+}
+
+// The shift away from the strip's ends. It puts a sliver at each edge, or a lone one on the right.
+internal fn Pattern.usual_shift(self) -> Int {
+  if @small_count == 2 { 1 + @medium_count / 2 } else { 0 }
+}
+
+// Returns the left edge of a slot. Slot 0 is at the container's left edge, and the row goes on as
+// slivers beyond both edges, which is where hidden items wait.
+internal fn Pattern.edge(self, shift: Count, slot: Int) -> Int {
+  require -limit <= slot <= limit
+
+  // The first slot to cross to the left is a sliver, then the medium ones, then the other sliver.
+  leading_slivers = max(min(shift, min(@small_count, 1)), shift - @medium_count)
+
+  // These count the slots of each size between slot 0 and this one.
+  larges = (slot - shift).clamp(0, @large_count)
+  mediums = (slot - leading_slivers).clamp(0, @large_count + @medium_count) - larges
+  slivers = slot - larges - mediums
+
+  larges * @large_width
+    + mediums * @medium_width
+    + min(mediums, @medium_extra)
+    + slivers * @small_width
+    + slot * @gap
+}
