@@ -1,10 +1,4 @@
-const phone = Options {
-  item_count: 8,
-  container_width: 400,
-  item_height: 120,
-  large_width: 200,
-  small_width: 40,
-}
+import ./samples { phone }
 
 fn refusal(options: Options) -> Text? {
   _ = options.checked() catch e { return "{e}" }

@@ -1,0 +1,145 @@
+// Chooses the pattern that fills a container with slots nearest to the preferred widths.
+//
+// The slivers keep their width. The medium slots stretch or shrink first, and the large ones only
+// make up what those can't.
+
+import ./options { Request }
+import ./pattern { Count, Length, Pattern }
+
+type UpToTwo = Int where 0 <= it <= 2
+
+// Whether the items would span the container if all were at the preferred large width.
+pub fn has_enough_items(request: Request) -> Bool {
+  request.item_count * (request.large_width + request.gap) - request.gap >= request.container_width
+}
+
+pub fn best_pattern(request: Request) -> Pattern {
+  claim result.gap == request.gap and result.slot_count() <= request.item_count
+  claim result.slot_count() == request.item_count or result.small_count == wanted_slivers(request)
+  claim if has_enough_items(request) {
+    result.large_count >= 1 and result.width() == request.container_width
+  } else {
+    result.large_count == request.item_count and result.large_width == request.large_width
+  }
+
+  if not has_enough_items(request) {
+    return without_mediums(request, 0, request.item_count, request.large_width)
+  }
+
+  // One large slot can always take whatever the slivers leave.
+  wanted = wanted_slivers(request)
+  var best = without_mediums(request, wanted, 1, room(request, wanted, 1))
+
+  for slivers in 0..=wanted {
+    for mediums in 0..=2 {
+      // Slivers can only be left out if no item is hidden.
+      most = request.item_count - slivers
+      fitting = if slivers == wanted { slots_that_fit(request, slivers, mediums) } else { most }
+
+      for slots in [min(fitting, most), min(fitting + 1, most)] {
+        pattern = candidate(request, slivers, slots, mediums) else continue
+        if misfit(request, pattern) < misfit(request, best) { best = pattern }
+      }
+    }
+  }
+
+  best
+}
+
+// Lower is better. The large width matters most, then having a medium slot, and then its width.
+fn misfit(request: Request, pattern: Pattern) -> (Int, Bool, Int) {
+  (
+    (pattern.large_width - request.large_width).abs(),
+    pattern.medium_count == 0,
+    (pattern.medium_width - request.medium_width).abs(),
+  )
+}
+
+// One for each edge, unless that would leave a large slot less than the preferred medium width.
+pub fn wanted_slivers(request: Request) -> UpToTwo {
+  spare = request.container_width - request.medium_width
+  min(spare / (request.small_width + request.gap), request.item_count - 1).clamp(0, 2)
+}
+
+// How many large and medium slots fit beside the slivers, at their preferred widths.
+fn slots_that_fit(request: Request, slivers: UpToTwo, mediums: UpToTwo) -> Int {
+  spare = room(request, slivers, mediums) - mediums * request.medium_width
+  mediums + spare / (request.large_width + request.gap)
+}
+
+// The width that the large and medium slots share, once the slivers and gaps have theirs.
+fn room(request: Request, slivers: UpToTwo, slots: Count) -> Int {
+  request.container_width - slivers * request.small_width - (slivers + slots - 1) * request.gap
+}
+
+// Shares the room among `slots` large and medium slots, or returns none if it's too much or too
+// little for them.
+fn candidate(request: Request, slivers: UpToTwo, slots: Int, mediums: UpToTwo) -> Pattern? {
+  require slots <= request.item_count
+
+  larges = slots - mediums
+  if larges < 1 { return none }
+  shared = room(request, slivers, slots)
+
+  if mediums == 0 {
+    // If the room doesn't divide evenly, the slots that come out a unit short count as medium.
+    even_width = shared.ceil_div(slots)
+    short = even_width * slots - shared
+    return with_mediums(request, slivers, slots - short, even_width, short)
+  }
+
+  // A medium slot gives way as far as halfway to either of the other sizes.
+  narrowest = (request.small_width + request.medium_width).ceil_div(2)
+  widest = (request.medium_width + request.large_width) / 2
+  left_over = shared - larges * request.large_width
+  excess = left_over - left_over.clamp(mediums * narrowest, mediums * widest)
+  with_mediums(request, slivers, larges, request.large_width + excess / larges, mediums)
+}
+
+// Gives the medium slots exactly what the others leave. Returns none if they wouldn't be between
+// the other sizes, or if the large slots are narrower than the preferred medium width.
+fn with_mediums(
+  request: Request,
+  slivers: UpToTwo,
+  larges: Count,
+  large_width: Int,
+  mediums: Count,
+) -> Pattern? {
+  require larges + mediums <= request.item_count
+
+  if not request.medium_width <= large_width <= request.container_width { return none }
+  pattern = without_mediums(request, slivers, larges, large_width)
+  left_over = room(request, slivers, larges + mediums) - larges * large_width
+  if mediums == 0 {
+    return if left_over == 0 { pattern } else { none }
+  }
+
+  medium_width = left_over / mediums
+  medium_extra = left_over % mediums
+  if medium_width <= request.small_width or medium_width + medium_extra >= large_width {
+    return none
+  }
+
+  Pattern { ..pattern, medium_count: mediums, medium_width, medium_extra }
+}
+
+fn without_mediums(
+  request: Request,
+  slivers: UpToTwo,
+  larges: Count,
+  large_width: Length,
+) -> Pattern {
+  // A container can be narrower than a sliver, and no item may be wider than its picture.
+  small_width = min(request.small_width, large_width)
+
+  Pattern {
+    large_count: larges,
+    large_width,
+    medium_count: 0,
+    medium_width: small_width,
+    medium_extra: 0,
+    small_count: slivers,
+    small_width,
+    gap: request.gap,
+  }
+}
