@@ -21,6 +21,8 @@ pub type InvalidOptions = input.InvalidOptions
 pub type OutOfRange = input.OutOfRange
 pub type Pattern = slots.Pattern
 
+pub data Rect { x: Int, y: Int, width: Int, height: Int }
+
 pub type Carousel {
   pub readonly item_count: Count,
   pub readonly container_width: Length,
@@ -44,6 +46,14 @@ pub fn Carousel.new(options: Options) -> Carousel fails InvalidOptions {
     item_height: request.item_height,
     pattern: fit.best_pattern(request),
   }
+}
+
+// An item's rectangle, measured from the container's top left corner, whether or not it's in view.
+// It's none if there's no such item.
+pub fn Carousel.frame(self, index: Int, offset: Int) -> Rect? {
+  if not 0 <= index < @item_count { return none }
+  x = @edge(index, offset)
+  Rect { x, y: 0, width: @edge(index + 1, offset) - @pattern.gap - x, height: @item_height }
 }
 
 // The distance from one resting offset to the next.
@@ -84,3 +94,29 @@ fn Carousel.nearest_stop(self, offset: Int) -> Count {
 }
 
 fn Carousel.within_strip(self, offset: Int) -> Int { offset.clamp(0, @max_offset()) }
+
+// An item's left edge, which moves steadily from its place at one stop to its place at the next.
+// Edges are rounded and widths follow from them, so that rounding never changes a gap.
+fn Carousel.edge(self, index: Count, offset: Int) -> Int {
+  scrolled = @within_strip(offset)
+  stop = scrolled / @step()
+  past_stop = scrolled % @step()
+
+  from = @resting_edge(index, stop)
+  if past_stop == 0 { return from }
+  travel = from - @resting_edge(index, stop + 1)
+  from - travel * past_stop / @step()
+}
+
+fn Carousel.resting_edge(self, index: Count, stop: Count) -> Int {
+  @pattern.edge(@shift(stop), index - @first_shown(stop))
+}
+
+// The item that's in slot 0 at a stop.
+fn Carousel.first_shown(self, stop: Count) -> Count { stop - @shift(stop) }
+
+// Near an end, one side of the large slots runs out of items, so its slots cross to the other.
+fn Carousel.shift(self, stop: Count) -> Count {
+  items_after = @last_stop() - stop
+  @pattern.usual_shift().clamp(@pattern.side_count() - items_after, stop)
+}

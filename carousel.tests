@@ -33,3 +33,50 @@ test "the nearest, next and previous rests match a search of them all" (sample: 
       == (rests.last_where(rest => rest < min(offset, end)) else 0)
   }
 }
+
+fn frames(carousel: Carousel, offset: Int) -> List<Rect> {
+  List.filled_by(carousel.item_count, index => carousel.frame(index, offset) else panic("no frame"))
+}
+
+fn widths_in_view(carousel: Carousel, offset: Int) -> List<Int> {
+  frames(carousel, offset)
+    .filter(frame => frame.x < carousel.container_width and frame.x + frame.width > 0)
+    .map(frame => frame.width)
+}
+
+test "items move through the slots, and the pattern shifts near each end" {
+  carousel = Carousel(phone)
+  expect carousel.resting_offsets().map(offset => widths_in_view(carousel, offset)) == [
+    [200, 96, 40, 40],
+    [40, 200, 96, 40],
+    [40, 200, 96, 40],
+    [40, 200, 96, 40],
+    [40, 200, 96, 40],
+    [40, 200, 96, 40],
+    [40, 96, 200, 40],
+    [40, 40, 96, 200],
+  ]
+}
+
+test "halfway between two rests, each item is halfway between two slots" {
+  expect widths_in_view(Carousel(phone), 104) == [120, 148, 68, 40]
+  expect widths_in_view(Carousel(phone), 312) == [40, 120, 148, 68, 40]
+  expect Carousel(phone).frame(0, 312) == Rect { x: -24, y: 0, width: 40, height: 120 }
+}
+
+test "an offset beyond an end is taken as that end" {
+  carousel = Carousel(phone)
+  expect frames(carousel, each(-1, Int.min_value())) == frames(carousel, 0)
+  expect frames(carousel, each(1457, Int.max_value())) == frames(carousel, 1456)
+}
+
+test "one unit of scrolling moves each edge left by at most one unit" (sample: Sample) {
+  carousel = Carousel(sample.options())
+  for offset in -1..=carousel.max_offset() {
+    after = frames(carousel, offset + 1)
+    for index, frame in frames(carousel, offset) {
+      expect 0 <= frame.x - after[index].x <= 1
+      expect 0 <= (frame.x + frame.width) - (after[index].x + after[index].width) <= 1
+    }
+  }
+}
