@@ -10,18 +10,33 @@ import ./fit
 import ./options as input
 import ./pattern as slots
 
-pub type Length = slots.Length
-
-pub type Count = slots.Count
-
-pub type Gap = slots.Gap
-
 pub type Options = input.Options
 pub type InvalidOptions = input.InvalidOptions
 pub type OutOfRange = input.OutOfRange
 pub type Pattern = slots.Pattern
+pub type Count = slots.Count
+pub type Gap = slots.Gap
+pub type Length = slots.Length
 
 pub data Rect { x: Int, y: Int, width: Int, height: Int }
+
+// An item that's in view. Its content is always laid out at the pattern's large width, and centered
+// on its frame. To draw it, copy the content's `mask` to the container's `visible`.
+pub data Item {
+  index: Int,
+
+  // The whole item, which may hang over the container's edge. Round the corners of this one.
+  frame: Rect,
+
+  // The part of the frame that's inside the container.
+  visible: Rect,
+
+  // The part of the content that shows, measured from the content's top left corner.
+  mask: Rect,
+
+  // The content's left edge in the container, for callers that place it and then clip it.
+  content_x: Int,
+}
 
 pub type Carousel {
   pub readonly item_count: Count,
@@ -46,6 +61,33 @@ pub fn Carousel.new(options: Options) -> Carousel fails InvalidOptions {
     item_height: request.item_height,
     pattern: fit.best_pattern(request),
   }
+}
+
+// The items that are in view, from left to right. Hidden items cost nothing, however many there
+// are.
+pub fn Carousel.visible_items(self, offset: Int) -> List<Item> {
+  // Between two stops, one item may be coming in while another leaves.
+  first = @first_shown(@within_strip(offset) / @step())
+  end = min(first + @pattern.slot_count() + 1, @item_count)
+
+  var items = List<Item>()
+  for index in first..end {
+    if @item(index, offset) is some(item) { items.push(item) }
+  }
+
+  items
+}
+
+// One item, or none if it's out of view or there's no such item.
+pub fn Carousel.item(self, index: Int, offset: Int) -> Item? {
+  frame = try @frame(index, offset)
+  left = max(frame.x, 0)
+  right = min(frame.x + frame.width, @container_width)
+  if right <= left { return none }
+
+  visible = Rect { ..frame, x: left, width: right - left }
+  content_x = frame.x - (@pattern.large_width - frame.width) / 2
+  Item { index, frame, visible, mask: Rect { ..visible, x: left - content_x }, content_x }
 }
 
 // An item's rectangle, measured from the container's top left corner, whether or not it's in view.

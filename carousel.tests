@@ -80,3 +80,77 @@ test "one unit of scrolling moves each edge left by at most one unit" (sample: S
     }
   }
 }
+
+fn span(x: Int, width: Int) -> Rect { Rect { x, y: 0, width, height: 120 } }
+
+test "a mask shows the middle of the content" {
+  expect Carousel(phone).visible_items(0).map(item => item.mask)
+    == [span(0, 200), span(52, 96), span(80, 40), span(80, 40)]
+}
+
+test "an item that hangs over an edge is cut there, and so is its mask" {
+  items = Carousel(phone).visible_items(312)
+  expect items.first() == Item {
+    index: 0,
+    frame: span(-24, 40),
+    visible: span(0, 16),
+    mask: span(104, 16),
+    content_x: -104,
+  }
+
+  expect items.last() == Item {
+    index: 4,
+    frame: span(384, 40),
+    visible: span(384, 16),
+    mask: span(80, 16),
+    content_x: 304,
+  }
+}
+
+test "a hidden item has a frame but isn't visible, and a missing one has neither" {
+  carousel = Carousel(phone)
+  expect carousel.frame(7, 0) == span(552, 40) and carousel.item(7, 0) is none
+  missing = each(-1, 8, Int.max_value())
+  expect carousel.frame(missing, 0) is none and carousel.item(missing, 0) is none
+  expect Carousel(Options { ..phone, item_count: 0 }).visible_items(0).is_empty()
+}
+
+test "the visible items match a look at every item" (sample: Sample) {
+  carousel = Carousel(sample.options())
+  indexes = List.filled_by(carousel.item_count, index => index)
+  for offset in 0..=carousel.max_offset() {
+    expect carousel.visible_items(offset)
+      == indexes.filter_map(index => carousel.item(index, offset))
+  }
+}
+
+fn used_width(carousel: Carousel, offset: Int) -> Int {
+  items = carousel.visible_items(offset)
+  items.sum(item => item.frame.width) + (items.size - 1) * carousel.pattern.gap
+}
+
+test "every container from a watch to a desktop is filled at every rest" {
+  item_count = each(8, 9, 12, 30)
+  for container_width in 1..=1600 {
+    carousel = Carousel(Options { ..phone, item_count, container_width })
+    expect carousel.resting_offsets().all(offset => used_width(carousel, offset) == container_width)
+  }
+}
+
+test "the largest options work at both ends and in the middle" {
+  most = 1_000_000_000
+  carousel = Carousel(Options {
+    item_count: most,
+    container_width: most,
+    item_height: most,
+    large_width: each(most / 7, most),
+    small_width: each(1, most / 8),
+    gap: each(0, most / 9, most),
+  })
+
+  index = each(0, most / 2, most - 1)
+  offset = carousel.rest_for(index) else panic("the item exists")
+  expect used_width(carousel, offset) == most
+  expect carousel.item(index, offset)?.visible.width == carousel.pattern.large_width
+  expect carousel.item(index, offset - 1) is not none
+}
