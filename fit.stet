@@ -13,13 +13,25 @@ pub fn has_enough_items(request: Request) -> Bool {
   request.item_count * (request.large_width + request.gap) - request.gap >= request.container_width
 }
 
+// Whether a pattern fills the container exactly, has an item for each slot, and hints at the rest.
+pub spec fn fits(request: Request, pattern: Pattern) -> Bool {
+  pattern.gap == request.gap
+    and pattern.width() == request.container_width
+    and pattern.large_count >= 1
+    and pattern.large_width >= min(request.medium_width, request.container_width)
+    and pattern.small_width == min(request.small_width, request.container_width)
+    and pattern.slot_count() <= request.item_count
+    and (pattern.slot_count() == request.item_count
+      or pattern.small_count == wanted_slivers(request))
+}
+
 pub fn best_pattern(request: Request) -> Pattern {
-  claim result.gap == request.gap and result.slot_count() <= request.item_count
-  claim result.slot_count() == request.item_count or result.small_count == wanted_slivers(request)
   claim if has_enough_items(request) {
-    result.large_count >= 1 and result.width() == request.container_width
+    fits(request, result)
   } else {
-    result.large_count == request.item_count and result.large_width == request.large_width
+    result.slot_count() == result.large_count == request.item_count
+      and result.large_width == request.large_width
+      and result.gap == request.gap
   }
 
   if not has_enough_items(request) {
@@ -30,13 +42,19 @@ pub fn best_pattern(request: Request) -> Pattern {
   wanted = wanted_slivers(request)
   var best = without_mediums(request, wanted, 1, room(request, wanted, 1))
 
-  for slivers in 0..=wanted {
-    for mediums in 0..=2 {
+  for slivers in 0..wanted + 1 {
+    invariant fits(request, best)
+
+    for mediums in 0..3 {
+      invariant fits(request, best)
+
       // Slivers can only be left out if no item is hidden.
       most = request.item_count - slivers
       fitting = if slivers == wanted { slots_that_fit(request, slivers, mediums) } else { most }
 
       for slots in [min(fitting, most), min(fitting + 1, most)] {
+        invariant fits(request, best)
+
         pattern = candidate(request, slivers, slots, mediums) else continue
         if misfit(request, pattern) < misfit(request, best) { best = pattern }
       }
@@ -75,7 +93,9 @@ fn room(request: Request, slivers: UpToTwo, slots: Count) -> Int {
 // Shares the room among `slots` large and medium slots, or returns none if it's too much or too
 // little for them.
 fn candidate(request: Request, slivers: UpToTwo, slots: Int, mediums: UpToTwo) -> Pattern? {
-  require slots <= request.item_count
+  require slivers + slots <= request.item_count
+  require slivers + slots == request.item_count or slivers == wanted_slivers(request)
+  claim if result is some(pattern) { fits(request, pattern) }
 
   larges = slots - mediums
   if larges < 1 { return none }
@@ -105,7 +125,8 @@ fn with_mediums(
   large_width: Int,
   mediums: Count,
 ) -> Pattern? {
-  require larges + mediums <= request.item_count
+  require larges >= 1, larges + mediums <= request.item_count
+  claim if result is some(pattern) { pattern.width() == request.container_width }
 
   if not request.medium_width <= large_width <= request.container_width { return none }
   pattern = without_mediums(request, slivers, larges, large_width)
