@@ -6,6 +6,10 @@
 
 pub module
 
+must not panic
+
+part lemmas
+
 import ./fit
 import ./options as input
 import ./pattern as slots
@@ -146,19 +150,28 @@ fn Carousel.edge(self, index: Count, offset: Int) -> Int {
 
   from = @resting_edge(index, stop)
   if past_stop == 0 { return from }
+  proof travel_is_at_most_a_step(self, index, stop)
   travel = from - @resting_edge(index, stop + 1)
   from - travel * past_stop / @step()
 }
 
 fn Carousel.resting_edge(self, index: Count, stop: Count) -> Int {
+  require stop <= @last_stop()
+
   @pattern.edge(@shift(stop), index - @first_shown(stop))
 }
 
 // The item that's in slot 0 at a stop.
-fn Carousel.first_shown(self, stop: Count) -> Count { stop - @shift(stop) }
+fn Carousel.first_shown(self, stop: Count) -> Count {
+  require stop <= @last_stop()
+
+  stop - @shift(stop)
+}
 
 // Near an end, one side of the large slots runs out of items, so its slots cross to the other.
 fn Carousel.shift(self, stop: Count) -> Count {
+  require stop <= @last_stop()
+
   items_after = @last_stop() - stop
   @pattern.usual_shift().clamp(@pattern.side_count() - items_after, stop)
 }

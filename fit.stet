@@ -97,8 +97,8 @@ fn candidate(request: Request, slivers: UpToTwo, slots: Int, mediums: UpToTwo) -
   require slivers + slots == request.item_count or slivers == wanted_slivers(request)
   claim if result is some(pattern) { fits(request, pattern) }
 
+  if slots <= mediums { return none }
   larges = slots - mediums
-  if larges < 1 { return none }
   shared = room(request, slivers, slots)
 
   if mediums == 0 {
@@ -126,6 +126,11 @@ fn with_mediums(
   mediums: Count,
 ) -> Pattern? {
   require larges >= 1, larges + mediums <= request.item_count
+
+  // Only one medium slot can take an extra unit, so more than two have to come out equal.
+  proved require mediums <= 2
+    or room(request, slivers, larges + mediums)
+      == larges * large_width + mediums * (large_width - 1)
   claim if result is some(pattern) { pattern.width() == request.container_width }
 
   if not request.medium_width <= large_width <= request.container_width { return none }

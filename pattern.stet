@@ -50,7 +50,11 @@ internal fn Pattern.usual_shift(self) -> Int {
 // Returns the left edge of a slot. Slot 0 is at the container's left edge, and the row goes on as
 // slivers beyond both edges, which is where hidden items wait.
 internal fn Pattern.edge(self, shift: Count, slot: Int) -> Int {
-  require -limit <= slot <= limit
+  require -limit <= slot <= limit, shift <= @side_count()
+  claim never panics
+  claim -2 * limit * limit <= result <= 2 * limit * limit
+  claim if slot == 0 { result == 0 }
+  claim if slot == @slot_count() { result == @width() + @gap }
 
   // The first slot to cross to the left is a sliver, then the medium ones, then the other sliver.
   leading_slivers = max(min(shift, min(@small_count, 1)), shift - @medium_count)
@@ -65,4 +69,23 @@ internal fn Pattern.edge(self, shift: Count, slot: Int) -> Int {
     + min(mediums, @medium_extra)
     + slivers * @small_width
     + slot * @gap
+}
+
+internal proof fn slot_has_its_width(pattern: Pattern, shift: Count, slot: Int) {
+  require -limit <= slot < limit, shift <= pattern.side_count()
+
+  spec width = pattern.edge(shift, slot + 1) - pattern.edge(shift, slot) - pattern.gap
+  claim pattern.small_width <= width <= pattern.large_width
+  claim if shift <= slot < shift + pattern.large_count { width == pattern.large_width }
+  claim if slot == 0 and shift > 0 and pattern.small_count > 0 { width == pattern.small_width }
+  claim if slot == pattern.slot_count() - 1
+      and shift <= pattern.usual_shift()
+      and pattern.small_count > 0 {
+    width == pattern.small_width
+  }
+}
+
+internal proof fn shifting_moves_edges_left(pattern: Pattern, shift: Count, slot: Int) {
+  require -limit <= slot <= limit, shift < pattern.side_count() <= limit
+  claim 0 <= pattern.edge(shift, slot) - pattern.edge(shift + 1, slot) <= pattern.large_width
 }
