@@ -8,7 +8,7 @@ pub module
 
 must not panic
 
-part lemmas
+part lemmas, proved
 
 import ./fit
 import ./options as input
@@ -23,6 +23,10 @@ pub type Gap = slots.Gap
 pub type Length = slots.Length
 
 pub data Rect { x: Int, y: Int, width: Int, height: Int }
+
+pub spec fn Rect.is_inside(self, width: Int, height: Int) -> Bool {
+  0 <= @x < @x + @width <= width and 0 <= @y < @y + @height <= height
+}
 
 // An item that's in view. Its content is always laid out at the pattern's large width, and centered
 // on its frame. To draw it, copy the content's `mask` to the container's `visible`.
@@ -84,6 +88,18 @@ pub fn Carousel.visible_items(self, offset: Int) -> List<Item> {
 
 // One item, or none if it's out of view or there's no such item.
 pub fn Carousel.item(self, index: Int, offset: Int) -> Item? {
+  claim (result is not none)
+    == (@frame(index, offset) is some(frame) and -frame.width < frame.x < @container_width)
+  claim if result is some(item) { item.index == index and @frame(index, offset) == item.frame }
+
+  // The content is cropped and never stretched, and the mask stays inside it.
+  claim if result is some(Item { visible, mask, content_x, .. }) {
+    visible == Rect { ..mask, x: visible.x }
+      and visible.x == content_x + mask.x
+      and mask.is_inside(@pattern.large_width, @item_height)
+      and visible.is_inside(@container_width, @item_height)
+  }
+
   frame = try @frame(index, offset)
   left = max(frame.x, 0)
   right = min(frame.x + frame.width, @container_width)
@@ -97,7 +113,11 @@ pub fn Carousel.item(self, index: Int, offset: Int) -> Item? {
 // An item's rectangle, measured from the container's top left corner, whether or not it's in view.
 // It's none if there's no such item.
 pub fn Carousel.frame(self, index: Int, offset: Int) -> Rect? {
+  claim (result is not none) == (0 <= index < @item_count)
+  claim if result is some(frame) { @pattern.small_width <= frame.width <= @pattern.large_width }
+
   if not 0 <= index < @item_count { return none }
+  proof width_is_between_the_sizes(self, index, offset)
   x = @edge(index, offset)
   Rect { x, y: 0, width: @edge(index + 1, offset) - @pattern.gap - x, height: @item_height }
 }

@@ -17,3 +17,74 @@ proof fn travel_is_at_most_a_step(carousel: Carousel, index: Count, stop: Count)
     slots.shifting_moves_edges_left(carousel.pattern, shift, slot)
   }
 }
+
+// Rounding two edges can't take the width between them outside the range of its resting widths.
+proof fn width_is_between_the_sizes(carousel: Carousel, index: Count, offset: Int) {
+  require index < carousel.item_count
+
+  spec width =
+    carousel.edge(index + 1, offset) - carousel.edge(index, offset) - carousel.pattern.gap
+  claim carousel.pattern.small_width <= width <= carousel.pattern.large_width
+
+  stop = carousel.within_strip(offset) / carousel.step()
+  past_stop = carousel.within_strip(offset) % carousel.step()
+  slots.slot_has_its_width(
+    carousel.pattern,
+    carousel.shift(stop),
+    index - carousel.first_shown(stop),
+  )
+  if past_stop > 0 {
+    next = stop + 1
+    slots.slot_has_its_width(
+      carousel.pattern,
+      carousel.shift(next),
+      index - carousel.first_shown(next),
+    )
+    left = carousel.resting_edge(index, stop) - carousel.resting_edge(index, next)
+    right = carousel.resting_edge(index + 1, stop) - carousel.resting_edge(index + 1, next)
+    scaling_brings_closer(min(left, right), max(left, right), past_stop, carousel.step())
+  }
+}
+
+proof fn scaling_brings_closer(low: Int, high: Int, part: Int, whole: Int) {
+  require 0 <= low <= high, 0 <= part <= whole, whole > 0
+  claim 0 <= high * part / whole - low * part / whole <= high - low
+}
+
+proof fn edges_are_in_order(carousel: Carousel, offset: Int, earlier: Count, later: Count) {
+  require earlier <= later <= carousel.item_count
+  claim carousel.edge(earlier, offset) <= carousel.edge(later, offset)
+
+  if earlier < later {
+    edges_are_in_order(carousel, offset, earlier, later - 1)
+    width_is_between_the_sizes(carousel, later - 1, offset)
+  }
+}
+
+proof fn edge_moves_by_at_most_one(carousel: Carousel, index: Count, offset: Int) {
+  require 0 <= offset < carousel.max_offset()
+  claim 0 <= carousel.edge(index, offset) - carousel.edge(index, offset + 1) <= 1
+
+  step = carousel.step()
+  stop = offset / step
+  past_stop = offset % step
+  travel = carousel.resting_edge(index, stop) - carousel.resting_edge(index, stop + 1)
+  travel_is_at_most_a_step(carousel, index, stop)
+  scaling_brings_closer(past_stop, past_stop + 1, travel, step)
+  if past_stop + 1 < step {
+    index_splits(stop, past_stop + 1, step)
+  } else {
+    index_splits(stop + 1, 0, step)
+  }
+}
+
+proof fn edge_follows_the_scroll(carousel: Carousel, index: Count, from: Int, to: Int) {
+  require from <= to
+  claim 0 <= carousel.edge(index, from) - carousel.edge(index, to) <= to - from
+  decreases to - from
+
+  if from < to {
+    edge_follows_the_scroll(carousel, index, from + 1, to)
+    if 0 <= from < carousel.max_offset() { edge_moves_by_at_most_one(carousel, index, from) }
+  }
+}
