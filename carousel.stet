@@ -61,6 +61,16 @@ pub type Carousel {
 // Chooses the slots. It takes constant time, so make a new Carousel whenever an option changes.
 pub fn Carousel.new(options: Options) -> Carousel fails InvalidOptions {
   claim succeeds == options.is_valid()
+  claim if succeeds {
+    result.item_count == options.item_count
+      and result.container_width == options.container_width
+      and result.item_height == options.item_height
+      and result.pattern.gap == options.gap
+  }
+
+  // Items that would span the container at the preferred large width are enough to fill it.
+  spec span = options.item_count * options.large_width + (options.item_count - 1) * options.gap
+  claim if succeeds { result.is_filled() == (span >= options.container_width) }
 
   request = options.checked()
   Carousel {
@@ -71,15 +81,54 @@ pub fn Carousel.new(options: Options) -> Carousel fails InvalidOptions {
   }
 }
 
+pub spec fn Carousel.is_filled(self) -> Bool { @pattern.width() == @container_width }
+
+pub spec fn Carousel.rests_at(self, offset: Int) -> Bool {
+  0 <= offset <= @max_offset() and offset % @step() == 0
+}
+
 // The items that are in view, from left to right. Hidden items cost nothing, however many there
 // are.
 pub fn Carousel.visible_items(self, offset: Int) -> List<Item> {
+  claim every item in result { @item(item.index, offset) == item }
+  claim every i in 1..result.size { result[i - 1].index < result[i].index }
+  claim every index in 0..@item_count {
+    if @item(index, offset) is some(item) { result.has(item) }
+  }
+
+  // At rest, nothing is cut off, and the widths and gaps add up to the container's width.
+  spec is_resting_full = @is_filled() and @rests_at(offset)
+  claim if is_resting_full {
+    result.all(item => item.visible == item.frame)
+      and result.sum(item => item.frame.width) + (result.size - 1) * @pattern.gap
+        == @container_width
+  }
+
   // Between two stops, one item may be coming in while another leaves.
-  first = @first_shown(@within_strip(offset) / @step())
+  first = @first_shown(@stop_behind(offset))
   end = min(first + @pattern.slot_count() + 1, @item_count)
+
+  prove every index in 0..@item_count { first <= index < end or @item(index, offset) is none } by {
+    only_items_near_the_slots_show(self, index, offset)
+  }
+
+  proof slots_span_the_pattern(self, offset)
 
   var items = List<Item>()
   for index in first..end {
+    invariant every item in items { item.index < index and @item(item.index, offset) == item }
+    invariant every i in 1..items.size { items[i - 1].index < items[i].index }
+    invariant every done in first..index {
+      if @item(done, offset) is some(item) { items.has(item) }
+    }
+
+    invariant if is_resting_full {
+      items.all(item => item.visible == item.frame)
+        and items.sum(item => item.frame.width) + items.size * @pattern.gap
+          == @edge(min(index, first + @pattern.slot_count()), offset)
+    }
+
+    proof only_whole_items_show_at_rest(self, index, offset)
     if @item(index, offset) is some(item) { items.push(item) }
   }
 
@@ -137,7 +186,7 @@ pub fn Carousel.nearest_rest(self, offset: Int) -> Int { @nearest_stop(offset) *
 
 // The first resting offset after this offset, or the last one if there's none.
 pub fn Carousel.next_rest(self, offset: Int) -> Int {
-  min(@within_strip(offset) / @step() + 1, @last_stop()) * @step()
+  min(@stop_behind(offset) + 1, @last_stop()) * @step()
 }
 
 // The last resting offset before this offset, or 0 if there's none.
@@ -155,6 +204,13 @@ pub fn Carousel.rest_for(self, index: Int, from: Int = 0) -> Int? {
 // The resting positions are numbered from 0, and called stops.
 fn Carousel.last_stop(self) -> Count { @item_count - @pattern.large_count }
 
+// The last stop at or before an offset.
+fn Carousel.stop_behind(self, offset: Int) -> Count {
+  claim result <= @last_stop()
+
+  @within_strip(offset) / @step()
+}
+
 fn Carousel.nearest_stop(self, offset: Int) -> Count {
   (@within_strip(offset) + @step() / 2) / @step()
 }
@@ -164,9 +220,8 @@ fn Carousel.within_strip(self, offset: Int) -> Int { offset.clamp(0, @max_offset
 // An item's left edge, which moves steadily from its place at one stop to its place at the next.
 // Edges are rounded and widths follow from them, so that rounding never changes a gap.
 fn Carousel.edge(self, index: Count, offset: Int) -> Int {
-  scrolled = @within_strip(offset)
-  stop = scrolled / @step()
-  past_stop = scrolled % @step()
+  stop = @stop_behind(offset)
+  past_stop = @within_strip(offset) % @step()
 
   from = @resting_edge(index, stop)
   if past_stop == 0 { return from }

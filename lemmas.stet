@@ -26,7 +26,7 @@ proof fn width_is_between_the_sizes(carousel: Carousel, index: Count, offset: In
     carousel.edge(index + 1, offset) - carousel.edge(index, offset) - carousel.pattern.gap
   claim carousel.pattern.small_width <= width <= carousel.pattern.large_width
 
-  stop = carousel.within_strip(offset) / carousel.step()
+  stop = carousel.stop_behind(offset)
   past_stop = carousel.within_strip(offset) % carousel.step()
   slots.slot_has_its_width(
     carousel.pattern,
@@ -86,5 +86,87 @@ proof fn edge_follows_the_scroll(carousel: Carousel, index: Count, from: Int, to
   if from < to {
     edge_follows_the_scroll(carousel, index, from + 1, to)
     if 0 <= from < carousel.max_offset() { edge_moves_by_at_most_one(carousel, index, from) }
+  }
+}
+
+// At rest, the items in the slots reach exactly across the pattern. Between rests, they and the
+// item after them reach at least that far.
+proof fn slots_span_the_pattern(carousel: Carousel, offset: Int) {
+  spec first = carousel.first_shown(carousel.stop_behind(offset))
+  spec end = first + carousel.pattern.slot_count()
+  spec reach = carousel.pattern.width() + carousel.pattern.gap
+
+  claim end <= carousel.item_count and carousel.edge(first, offset) <= 0
+  claim if end < carousel.item_count { carousel.edge(end + 1, offset) >= reach }
+  claim if carousel.rests_at(offset) {
+    carousel.edge(first, offset) == 0 and carousel.edge(end, offset) == reach
+  }
+
+  stop = carousel.stop_behind(offset)
+  edge_is_between_its_rests(carousel, first, offset)
+  if end < carousel.item_count {
+    edge_is_between_its_rests(carousel, end + 1, offset)
+    slots.slot_has_its_width(
+      carousel.pattern,
+      carousel.shift(stop + 1),
+      carousel.pattern.slot_count(),
+    )
+  }
+}
+
+proof fn edge_is_between_its_rests(carousel: Carousel, index: Count, offset: Int) {
+  spec stop = carousel.stop_behind(offset)
+  claim carousel.resting_edge(index, min(stop + 1, carousel.last_stop()))
+    <= carousel.edge(index, offset)
+    <= carousel.resting_edge(index, stop)
+
+  if stop < carousel.last_stop() {
+    travel_is_at_most_a_step(carousel, index, stop)
+    travel = carousel.resting_edge(index, stop) - carousel.resting_edge(index, stop + 1)
+    scaling_brings_closer(
+      0,
+      travel,
+      carousel.within_strip(offset) % carousel.step(),
+      carousel.step(),
+    )
+  }
+}
+
+proof fn only_items_near_the_slots_show(carousel: Carousel, index: Count, offset: Int) {
+  require index < carousel.item_count
+
+  spec first = carousel.first_shown(carousel.stop_behind(offset))
+  spec end = first + carousel.pattern.slot_count()
+  claim first <= index <= end or carousel.item(index, offset) is none
+
+  slots_span_the_pattern(carousel, offset)
+  if index < first { edges_are_in_order(carousel, offset, index + 1, first) }
+  if index > end { edges_are_in_order(carousel, offset, end + 1, index) }
+}
+
+proof fn only_whole_items_show_at_rest(carousel: Carousel, index: Count, offset: Int) {
+  require index < carousel.item_count
+
+  spec first = carousel.first_shown(carousel.stop_behind(offset))
+  spec end = first + carousel.pattern.slot_count()
+  claim if carousel.rests_at(offset) {
+    if first <= index < end {
+      carousel.item(index, offset) is some(item) and item.visible == item.frame
+    } else {
+      carousel.item(index, offset) is none
+    }
+  }
+
+  slots_span_the_pattern(carousel, offset)
+  if index < first {
+    edges_are_in_order(carousel, offset, index + 1, first)
+  } else {
+    edges_are_in_order(carousel, offset, first, index)
+  }
+
+  if index < end {
+    edges_are_in_order(carousel, offset, index + 1, end)
+  } else {
+    edges_are_in_order(carousel, offset, end, index)
   }
 }
