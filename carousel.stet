@@ -72,6 +72,18 @@ pub fn Carousel.new(options: Options) -> Carousel fails InvalidOptions {
   spec span = options.item_count * options.large_width + (options.item_count - 1) * options.gap
   claim if succeeds { result.is_filled() == (span >= options.container_width) }
 
+  // Slivers keep their width, and aren't given up while there's room for them and items to hint at.
+  spec medium = options.medium_width else ((options.small_width + options.large_width) / 2)
+  spec room_for_slivers =
+    (options.container_width - medium) / max(options.small_width + options.gap, 1)
+  claim if succeeds {
+    result.pattern.large_width >= min(medium, options.container_width)
+      and if result.pattern.slot_count() < options.item_count {
+        result.pattern.small_count >= min(room_for_slivers, 2)
+          and result.pattern.small_width == min(options.small_width, options.container_width)
+      }
+  }
+
   request = options.checked()
   Carousel {
     item_count: request.item_count,
@@ -178,27 +190,47 @@ pub fn Carousel.max_offset(self) -> Int { @last_stop() * @step() }
 
 // Every offset where the strip can rest, in order. At the nth, item n is the first large one.
 pub fn Carousel.resting_offsets(self) -> List<Int> {
+  claim every stop, offset in result { offset == stop * @step() and @rests_at(offset) }
+  claim result.last() == @max_offset()
+
   List.filled_by(@last_stop() + 1, stop => stop * @step())
 }
 
 // The resting offset to settle at when a drag ends. A tie goes to the later one.
-pub fn Carousel.nearest_rest(self, offset: Int) -> Int { @nearest_stop(offset) * @step() }
+pub fn Carousel.nearest_rest(self, offset: Int) -> Int {
+  claim @rests_at(result)
+
+  @nearest_stop(offset) * @step()
+}
 
 // The first resting offset after this offset, or the last one if there's none.
 pub fn Carousel.next_rest(self, offset: Int) -> Int {
+  claim @rests_at(result)
+
   min(@stop_behind(offset) + 1, @last_stop()) * @step()
 }
 
 // The last resting offset before this offset, or 0 if there's none.
 pub fn Carousel.previous_rest(self, offset: Int) -> Int {
+  claim @rests_at(result)
+
   max(@within_strip(offset) - 1, 0) / @step() * @step()
 }
 
 // The resting offset nearest to `from` at which an item is at full size. It's none if there's no
 // such item.
 pub fn Carousel.rest_for(self, index: Int, from: Int = 0) -> Int? {
+  claim (result is not none) == (0 <= index < @item_count)
+  claim if result is some(offset) {
+    @rests_at(offset)
+      and @item(index, offset) is some(item)
+      and item.mask.width == @pattern.large_width
+  }
+
   if not 0 <= index < @item_count { return none }
-  @nearest_stop(from).clamp(index - @pattern.large_count + 1, index) * @step()
+  stop = @nearest_stop(from).clamp(index - @pattern.large_count + 1, index)
+  proof large_slots_show_whole_items(self, index, stop)
+  stop * @step()
 }
 
 // The resting positions are numbered from 0, and called stops.

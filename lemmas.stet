@@ -170,3 +170,20 @@ proof fn only_whole_items_show_at_rest(carousel: Carousel, index: Count, offset:
     edges_are_in_order(carousel, offset, end, index)
   }
 }
+
+proof fn large_slots_show_whole_items(carousel: Carousel, index: Count, stop: Count) {
+  require stop <= carousel.last_stop(), stop <= index < stop + carousel.pattern.large_count
+
+  spec offset = stop * carousel.step()
+  claim carousel.rests_at(offset)
+  claim carousel.item(index, offset) is some(item)
+    and item.mask.width == carousel.pattern.large_width
+
+  index_splits(stop, 0, carousel.step())
+  only_whole_items_show_at_rest(carousel, index, offset)
+  slots.slot_has_its_width(
+    carousel.pattern,
+    carousel.shift(stop),
+    index - carousel.first_shown(stop),
+  )
+}

@@ -30,3 +30,47 @@ pub proof fn items_never_jump(carousel: Carousel, index: Count, from: Int, to: I
   edge_follows_the_scroll(carousel, index, from, to)
   edge_follows_the_scroll(carousel, index + 1, from, to)
 }
+
+// If the first item is hidden, a sliver rests at the left edge, and likewise for the last item and
+// the right edge. A pattern with one sliver only hints on the right.
+pub proof fn slivers_hint_at_hidden_items(carousel: Carousel, offset: Int) {
+  require carousel.rests_at(offset)
+
+  spec sliver = carousel.pattern.small_width
+  claim if carousel.pattern.small_count == 2 and carousel.item(0, offset) is none {
+    any index in 0..carousel.item_count {
+      carousel.frame(index, offset) is some(frame) and frame.width == sliver and frame.x == 0
+    }
+  }
+
+  claim if carousel.pattern.small_count >= 1
+      and carousel.item(carousel.item_count - 1, offset) is none {
+    any index in 0..carousel.item_count {
+      carousel.frame(index, offset) is some(frame)
+        and frame.width == sliver
+        and frame.x + sliver == carousel.container_width
+    }
+  }
+
+  // With a slot for every item, there's nothing to hint at.
+  claim if carousel.pattern.slot_count() == carousel.item_count {
+    every index in 0..carousel.item_count { carousel.item(index, offset) is not none }
+  }
+
+  stop = carousel.stop_behind(offset)
+  first = carousel.first_shown(stop)
+  last = first + carousel.pattern.slot_count() - 1
+  slots_span_the_pattern(carousel, offset)
+  slots.slot_has_its_width(carousel.pattern, carousel.shift(stop), 0)
+  slots.slot_has_its_width(carousel.pattern, carousel.shift(stop), last - first)
+  prove every index in 0..carousel.item_count {
+    (carousel.item(index, offset) is not none) == (first <= index <= last)
+  } by {
+    only_whole_items_show_at_rest(carousel, index, offset)
+  }
+
+  prove if carousel.frame(first, offset) is some(frame) { frame.x == 0 }
+  prove if carousel.frame(last, offset) is some(frame) {
+    frame.x + frame.width == carousel.pattern.width()
+  }
+}
