@@ -129,7 +129,6 @@ pub fn Carousel.visible_items(self, offset: Int) -> List<Item> {
   var items = List<Item>()
   for index in first..end {
     invariant every item in items { item.index < index and @item(item.index, offset) == item }
-    invariant every i in 1..items.size { items[i - 1].index < items[i].index }
     invariant every done in first..index {
       if @item(done, offset) is some(item) { items.has(item) }
     }

@@ -42,19 +42,13 @@ pub fn best_pattern(request: Request) -> Pattern {
   wanted = wanted_slivers(request)
   var best = without_mediums(request, wanted, 1, room(request, wanted, 1))
 
-  for slivers in 0..wanted + 1 {
-    invariant fits(request, best)
-
-    for mediums in 0..3 {
-      invariant fits(request, best)
-
+  for slivers in 0..=wanted {
+    for mediums in 0..=2 {
       // Slivers can only be left out if no item is hidden.
       most = request.item_count - slivers
       fitting = if slivers == wanted { slots_that_fit(request, slivers, mediums) } else { most }
 
       for slots in [min(fitting, most), min(fitting + 1, most)] {
-        invariant fits(request, best)
-
         pattern = candidate(request, slivers, slots, mediums) else continue
         if misfit(request, pattern) < misfit(request, best) { best = pattern }
       }

@@ -12,6 +12,7 @@ proof fn travel_is_at_most_a_step(carousel: Carousel, index: Count, stop: Count)
   shift = carousel.shift(stop)
   slot = index - carousel.first_shown(stop)
   if carousel.shift(stop + 1) == shift {
+    // The item travels the width of the slot that it moves into, and a gap.
     slots.slot_has_its_width(carousel.pattern, shift, slot - 1)
   } else {
     slots.shifting_moves_edges_left(carousel.pattern, shift, slot)
@@ -105,6 +106,7 @@ proof fn slots_span_the_pattern(carousel: Carousel, offset: Int) {
   stop = carousel.stop_behind(offset)
   edge_is_between_its_rests(carousel, first, offset)
   if end < carousel.item_count {
+    // The item that's coming in gets no farther than the last slot.
     edge_is_between_its_rests(carousel, end + 1, offset)
     slots.slot_has_its_width(
       carousel.pattern,
@@ -120,16 +122,7 @@ proof fn edge_is_between_its_rests(carousel: Carousel, index: Count, offset: Int
     <= carousel.edge(index, offset)
     <= carousel.resting_edge(index, stop)
 
-  if stop < carousel.last_stop() {
-    travel_is_at_most_a_step(carousel, index, stop)
-    travel = carousel.resting_edge(index, stop) - carousel.resting_edge(index, stop + 1)
-    scaling_brings_closer(
-      0,
-      travel,
-      carousel.within_strip(offset) % carousel.step(),
-      carousel.step(),
-    )
-  }
+  if stop < carousel.last_stop() { travel_is_at_most_a_step(carousel, index, stop) }
 }
 
 proof fn only_items_near_the_slots_show(carousel: Carousel, index: Count, offset: Int) {
@@ -157,6 +150,7 @@ proof fn only_whole_items_show_at_rest(carousel: Carousel, index: Count, offset:
     }
   }
 
+  // The outer slots touch the container's edges, so the order of the edges settles the rest.
   slots_span_the_pattern(carousel, offset)
   if index < first {
     edges_are_in_order(carousel, offset, index + 1, first)

@@ -69,6 +69,7 @@ pub proof fn slivers_hint_at_hidden_items(carousel: Carousel, offset: Int) {
     only_whole_items_show_at_rest(carousel, index, offset)
   }
 
+  // The hints are the items in the first and last slots.
   prove if carousel.frame(first, offset) is some(frame) { frame.x == 0 }
   prove if carousel.frame(last, offset) is some(frame) {
     frame.x + frame.width == carousel.pattern.width()
