@@ -102,9 +102,17 @@ fn candidate(request: Request, slivers: UpToTwo, slots: Int, mediums: UpToTwo) -
     return with_mediums(request, slivers, slots - short, even_width, short)
   }
 
-  // A medium slot gives way as far as halfway to either of the other sizes.
+  // A medium slot gives way as far as halfway to either of the other sizes. But if the items only
+  // just overflow the container, it takes up even a small difference. Spreading that over all the
+  // slots would leave several of them a unit short, with a rest for each where nothing seems to
+  // move.
   narrowest = (request.small_width + request.medium_width).ceil_div(2)
-  widest = (request.medium_width + request.large_width) / 2
+  widest = if slots == request.item_count {
+    request.large_width - 1
+  } else {
+    (request.medium_width + request.large_width) / 2
+  }
+
   left_over = shared - larges * request.large_width
   excess = left_over - left_over.clamp(mediums * narrowest, mediums * widest)
   with_mediums(request, slivers, larges, request.large_width + excess / larges, mediums)

@@ -25,9 +25,22 @@ test "a narrow container loses its medium slot, and then its slivers" {
 }
 
 test "slivers aren't needed when every item has a slot" {
-  expect widths(Options { ..phone, item_count: 2 }) == [196, 196]
-  expect widths(Options { ..phone, item_count: 2, container_width: 401 }) == [197, 196]
+  expect widths(Options { ..phone, item_count: 2 }) == [200, 192]
+  expect widths(Options { ..phone, item_count: 2, container_width: 401 }) == [200, 193]
   expect widths(Options { ..phone, item_count: 3, container_width: 540 }) == [200, 200, 124]
+}
+
+test "one medium slot takes up a slight overflow, so resizing doesn't change the rests" {
+  container_width = each(1000..1032)
+  expect widths(Options { ..phone, item_count: 5, container_width })
+    == [200, 200, 200, 200, container_width - 832]
+}
+
+test "the container is filled even when the sizes are too close for medium slots to give way" {
+  options = Options { ..phone, item_count: 30, large_width: 42, gap: 0, container_width: 303 }
+  expect widths(options) == [45, 45, 45, 45, 43, 40, 40]
+  expect widths(Options { ..options, container_width: 291 }) == [43, 43, 43, 41, 41, 40, 40]
+  expect widths(Options { ..options, container_width: 333 }) == [43, 42, 42, 42, 42, 42, 40, 40]
 }
 
 test "too few items keep their preferred width" {
