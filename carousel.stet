@@ -99,8 +99,7 @@ pub spec fn Carousel.rests_at(self, offset: Int) -> Bool {
   0 <= offset <= @max_offset() and offset % @step() == 0
 }
 
-// The items that are in view, from left to right. Hidden items cost nothing, however many there
-// are.
+// The items that are in view, from left to right. It spends no time on the hidden ones.
 pub fn Carousel.visible_items(self, offset: Int) -> List<Item> {
   claim every item in result { @item(item.index, offset) == item }
   claim every i in 1..result.size { result[i - 1].index < result[i].index }
@@ -151,6 +150,11 @@ pub fn Carousel.item(self, index: Int, offset: Int) -> Item? {
   claim (result is not none)
     == (@frame(index, offset) is some(frame) and -frame.width < frame.x < @container_width)
   claim if result is some(item) { item.index == index and @frame(index, offset) == item.frame }
+  claim if result is some(Item { frame, visible, .. }) {
+    visible.x == max(frame.x, 0)
+      and visible.x + visible.width == min(frame.x + frame.width, @container_width)
+      and visible.height == frame.height == @item_height
+  }
 
   // The content is cropped and never stretched, and the mask stays inside it.
   claim if result is some(Item { visible, mask, content_x, .. }) {
