@@ -12,3 +12,13 @@
 4. Nothing jumps: no edge moves farther than I scrolled, or against the way that I scrolled.
 5. A picture is cropped and never stretched, and its mask never reaches outside it.
 6. When items are hidden beyond an edge, a sliver rests at that edge, if my container has room for slivers.
+
+## Other rules
+- The pattern whose large width is nearest to the preferred one wins. Ties go to one that has a medium slot, and then to the nearest medium width.
+- Slivers keep their width. One or two medium slots give way first, by about half the distance to the next size, and the large slots make up the rest.
+- If the items only just overflow the container, a medium slot may be as little as one unit narrower than the large ones.
+- If it gives a nearer large width, all the slots but the slivers share the room evenly. Those that come out a unit short count as medium, so there can be more than two.
+- Slivers may be left out when every item has a slot.
+- A hidden item is as wide as a sliver, and slides in or out at that width.
+- Rests are evenly spaced, so near the ends, where the pattern shifts, items move more slowly than the scroll.
+- A carousel with no items shows nothing, and has one rest, at 0.
