@@ -154,3 +154,39 @@ test "the largest options work at both ends and in the middle" {
   expect carousel.item(index, offset)?.visible.width == carousel.pattern.large_width
   expect carousel.item(index, offset - 1) is not none
 }
+
+// A gallery of 20 pictures.
+fn gallery(container_width: Int, large_width: Int = 200, item_count: Int = 20) -> Carousel {
+  Carousel(Options { ..phone, item_count, container_width, large_width })
+}
+
+// Keeps the user's place as README.md says to.
+fn keep_place(strip: Carousel, resized: Carousel, offset: Int) -> Int {
+  resized.rest_for(strip.nearest_rest(offset) / strip.step()) else 0
+}
+
+test "widening a window a unit at a time leaves the strip where it was" {
+  var strip = gallery(840), offset = 2080
+  for container_width in [841, 842, 843, 844, 845, 846, 846] {
+    resized = gallery(container_width)
+    offset = keep_place(strip, resized, offset)
+    expect offset == 2080
+    strip = resized
+  }
+}
+
+test "a resize starts from the nearest rest, and a tie goes to the later one" {
+  expect [2080, 2183, 2184, -5].map(offset => keep_place(gallery(840), gallery(360), offset))
+    == [1840, 1840, 2024, 0]
+}
+
+test "a resize takes the last rest if too few pictures follow, and that becomes the place" {
+  expect keep_place(gallery(400), gallery(840), 2080) == 2080
+  expect keep_place(gallery(400), gallery(840), 3952) == 3536
+  expect keep_place(gallery(840), gallery(400), 3536) == 3536
+}
+
+test "with no pictures, a resize leads to 0" {
+  offset = each(Int.min_value(), 0, 2080, Int.max_value())
+  expect keep_place(gallery(400, item_count: 0), gallery(840, item_count: 0), offset) == 0
+}
