@@ -53,7 +53,7 @@ Lengths are whole numbers in any unit, so that they add up exactly. For motion f
 | `rest_for(index, from: offset)` | The nearest rest with that item at full size |
 | `pattern` | How many slots there are of each size, and their widths |
 
-An offset beyond an end is taken as that end. The two lists take time in proportion to their length, and everything else takes constant time. After a resize, make a new Carousel, and keep the user's place with `resized.rest_for(strip.nearest_rest(offset) / strip.step())`.
+An offset beyond an end is taken as that end. The two lists take time in proportion to their length, and everything else takes constant time. After a resize, make a new Carousel, and keep the user's place with `resized.rest_after_resize(strip, offset)`.
 
 ## The demo
 demo/main.stet draws the strip at a series of offsets. Its arguments are the container's width and the item count.

@@ -236,6 +236,15 @@ pub fn Carousel.rest_for(self, index: Int, from: Int = 0) -> Int? {
   stop * @step()
 }
 
+// The offset that keeps the user's place, when this carousel replaces one that was at `offset`.
+// The place is the first large item at the nearest rest. It's the first large one here too, unless
+// too few items follow it, and then the strip takes its last rest.
+pub fn Carousel.rest_after_resize(self, previous: Carousel, offset: Int) -> Int {
+  claim @rests_at(result)
+
+  @rest_for(previous.nearest_rest(offset) / previous.step()) else 0
+}
+
 // The resting positions are numbered from 0, and called stops.
 fn Carousel.last_stop(self) -> Count { @item_count - @pattern.large_count }
 

@@ -160,33 +160,44 @@ fn gallery(container_width: Int, large_width: Int = 200, item_count: Int = 20) -
   Carousel(Options { ..phone, item_count, container_width, large_width })
 }
 
-// Keeps the user's place as README.md says to.
-fn keep_place(strip: Carousel, resized: Carousel, offset: Int) -> Int {
-  resized.rest_for(strip.nearest_rest(offset) / strip.step()) else 0
-}
-
 test "widening a window a unit at a time leaves the strip where it was" {
   var strip = gallery(840), offset = 2080
   for container_width in [841, 842, 843, 844, 845, 846, 846] {
     resized = gallery(container_width)
-    offset = keep_place(strip, resized, offset)
+    offset = resized.rest_after_resize(strip, offset)
     expect offset == 2080
     strip = resized
   }
 }
 
 test "a resize starts from the nearest rest, and a tie goes to the later one" {
-  expect [2080, 2183, 2184, -5].map(offset => keep_place(gallery(840), gallery(360), offset))
+  expect [2080, 2183, 2184, -5].map(offset => gallery(360).rest_after_resize(gallery(840), offset))
     == [1840, 1840, 2024, 0]
 }
 
 test "a resize takes the last rest if too few pictures follow, and that becomes the place" {
-  expect keep_place(gallery(400), gallery(840), 2080) == 2080
-  expect keep_place(gallery(400), gallery(840), 3952) == 3536
-  expect keep_place(gallery(840), gallery(400), 3536) == 3536
+  expect gallery(840).rest_after_resize(gallery(400), 2080) == 2080
+  expect gallery(840).rest_after_resize(gallery(400), 3952) == 3536
+  expect gallery(400).rest_after_resize(gallery(840), 3536) == 3536
 }
 
 test "with no pictures, a resize leads to 0" {
   offset = each(Int.min_value(), 0, 2080, Int.max_value())
-  expect keep_place(gallery(400, item_count: 0), gallery(840, item_count: 0), offset) == 0
+  expect gallery(840, item_count: 0).rest_after_resize(gallery(400, item_count: 0), offset) == 0
+}
+
+// Reads the first large picture off what's shown.
+fn first_large(carousel: Carousel, offset: Int) -> Int? {
+  items = carousel.visible_items(offset)
+  items.first_where(item => item.visible.width == carousel.pattern.large_width)?.index
+}
+
+test "between any two sizes, the first large picture stays first if it can" (a: Sample, b: Sample) {
+  strip = Carousel(a.options())
+  resized = Carousel(Options { ..b.options(), item_count: a.item_count })
+  for offset in -2..=strip.max_offset() + 2 {
+    place = first_large(strip, strip.nearest_rest(offset))
+    same_place = resized.resting_offsets().first_where(rest => first_large(resized, rest) == place)
+    expect resized.rest_after_resize(strip, offset) == (same_place else resized.max_offset())
+  }
 }

@@ -75,3 +75,41 @@ pub proof fn slivers_hint_at_hidden_items(carousel: Carousel, offset: Int) {
     frame.x + frame.width == carousel.pattern.width()
   }
 }
+
+spec fn Carousel.shows_in_full(self, index: Int, offset: Int) -> Bool {
+  @item(index, offset) is some(item) and item.mask.width == @pattern.large_width
+}
+
+// Whether the large slots hold this item and the ones that follow it.
+spec fn Carousel.is_first_large(self, first: Int, offset: Int) -> Bool {
+  every index in first..first + @pattern.large_count { @shows_in_full(index, offset) }
+}
+
+pub proof fn resizing_keeps_the_place(strip: Carousel, resized: Carousel, offset: Int) {
+  require strip.item_count == resized.item_count
+
+  spec place = strip.nearest_rest(offset) / strip.step()
+  spec rest = resized.rest_after_resize(strip, offset)
+  claim strip.is_first_large(place, strip.nearest_rest(offset))
+  claim if place + resized.pattern.large_count <= resized.item_count {
+    resized.is_first_large(place, rest)
+  } else {
+    rest == resized.max_offset()
+  }
+
+  // Even at the last rest, the item that the user was at is at full size.
+  claim if strip.item_count > 0 { resized.shows_in_full(place, rest) }
+}
+
+pub proof fn resizing_around_the_same_large_slots_moves_nothing(
+  strip: Carousel,
+  resized: Carousel,
+  offset: Int,
+) {
+  require strip.item_count == resized.item_count, strip.pattern.gap == resized.pattern.gap
+  require strip.pattern.large_count == resized.pattern.large_count
+  require strip.pattern.large_width == resized.pattern.large_width
+  require strip.rests_at(offset)
+
+  claim resized.rest_after_resize(strip, offset) == offset
+}
