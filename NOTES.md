@@ -4,6 +4,7 @@
 - **How many items are "enough"?** Taken to be as many as would span the container at the preferred large width, with their gaps. Fewer keep that width, start at the left edge and don't scroll.
 - **What unit are sizes in?** Whole numbers, in a unit that the caller chooses, since floats can't add up exactly. So "continuously" means that one unit of scrolling moves nothing by more than one unit.
 - **Which edge gets the hint?** Both, whenever items are hidden beyond them.
+- **What if a resize changes the gap or the item count too?** The place is still kept by the picture's index, and the strip takes its last rest if that picture is gone. Rests are a large width and a gap apart, so a new gap moves the offset even if the large slots are the same. Rule 7 is for the same pictures, and its second sentence for the same gap.
 
 ## Rules that must always hold
 1. Wherever the carousel rests, the items and gaps fill my container exactly, if I have enough items.
@@ -12,6 +13,7 @@
 4. Nothing jumps: no edge moves farther than I scrolled, or against the way that I scrolled.
 5. A picture is cropped and never stretched, and its mask never reaches outside it.
 6. When items are hidden beyond an edge, a sliver rests at that edge, if my container has room for slivers.
+7. A resize leaves the picture that I was at resting at full size. One that changes neither the number of large slots nor their width leaves a resting strip at the same offset.
 
 ## Other rules
 - The pattern whose large width is nearest to the preferred one wins. Ties go to one that has a medium slot, and then to the nearest medium width.

@@ -51,9 +51,12 @@ Lengths are whole numbers in any unit, so that they add up exactly. For motion f
 | `nearest_rest(offset)` | Where to settle after a drag |
 | `next_rest(offset)`, `previous_rest(offset)` | Where a flick or an arrow key leads |
 | `rest_for(index, from: offset)` | The nearest rest with that item at full size |
+| `rest_after_resize(previous, offset)` | The rest that keeps the user's place, when this carousel replaces `previous` |
 | `pattern` | How many slots there are of each size, and their widths |
 
-An offset beyond an end is taken as that end. The two lists take time in proportion to their length, and everything else takes constant time. After a resize, make a new Carousel, and keep the user's place with `resized.rest_after_resize(strip, offset)`.
+An offset beyond an end is taken as that end. The two lists take time in proportion to their length, and everything else takes constant time.
+
+After a resize, make a new Carousel, and keep the user's place with `offset = resized.rest_after_resize(strip, offset)`. The place is the first large picture at `strip.nearest_rest(offset)`, and it's the first large one afterward too. If too few pictures follow it for that, the strip takes its last rest, and that's the place from then on.
 
 ## The demo
 demo/main.stet draws the strip at a series of offsets. Its arguments are the container's width and the item count.
@@ -70,7 +73,8 @@ These hold for all valid options and every offset. The claims are in carousel.st
 - A mask stays inside its content, and is the same size as its visible rectangle, which stays inside the container.
 - `visible_items` has exactly the items in view, in order.
 - At rest, a sliver sits at each edge that has items hidden beyond it. That needs room for two slivers and their gaps beside the preferred medium width. With room for one, it's only promised on the right.
-- `nearest_rest`, `next_rest` and `previous_rest` return resting offsets.
+- `nearest_rest`, `next_rest`, `previous_rest` and `rest_after_resize` return resting offsets.
+- Between any two carousels with the same item count, `rest_after_resize` keeps the first large picture at `nearest_rest` as the first large one, or takes the last rest if too few follow it. Either way that picture is at full size. If the number of large slots, their width and the gap are unchanged, a resting offset stays the same.
 - Valid options are always accepted, others are refused, and no call panics or overflows. A list can still be too long for memory.
 
 ## What's only tested

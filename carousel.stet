@@ -242,7 +242,7 @@ pub fn Carousel.rest_for(self, index: Int, from: Int = 0) -> Int? {
 pub fn Carousel.rest_after_resize(self, previous: Carousel, offset: Int) -> Int {
   claim @rests_at(result)
 
-  @rest_for(previous.nearest_rest(offset) / previous.step()) else 0
+  min(previous.nearest_stop(offset), @last_stop()) * @step()
 }
 
 // The resting positions are numbered from 0, and called stops.

@@ -181,6 +181,11 @@ test "a resize takes the last rest if too few pictures follow, and that becomes 
   expect gallery(400).rest_after_resize(gallery(840), 3536) == 3536
 }
 
+test "a resize that also removes the picture at the place takes the last rest" {
+  expect gallery(400, item_count: 5).rest_after_resize(gallery(400), 2080) == 832
+  expect gallery(400, item_count: 0).rest_after_resize(gallery(400), 2080) == 0
+}
+
 test "with no pictures, a resize leads to 0" {
   offset = each(Int.min_value(), 0, 2080, Int.max_value())
   expect gallery(840, item_count: 0).rest_after_resize(gallery(400, item_count: 0), offset) == 0

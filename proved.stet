@@ -99,6 +99,21 @@ pub proof fn resizing_keeps_the_place(strip: Carousel, resized: Carousel, offset
 
   // Even at the last rest, the item that the user was at is at full size.
   claim if strip.item_count > 0 { resized.shows_in_full(place, rest) }
+
+  stop = strip.nearest_stop(offset)
+  index_splits(stop, 0, strip.step())
+  prove every index in stop..stop + strip.pattern.large_count {
+    strip.shows_in_full(index, stop * strip.step())
+  } by {
+    large_slots_show_whole_items(strip, index, stop)
+  }
+
+  new_stop = min(stop, resized.last_stop())
+  prove every index in new_stop..new_stop + resized.pattern.large_count {
+    resized.shows_in_full(index, rest)
+  } by {
+    large_slots_show_whole_items(resized, index, new_stop)
+  }
 }
 
 pub proof fn resizing_around_the_same_large_slots_moves_nothing(
