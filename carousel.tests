@@ -206,3 +206,37 @@ test "between any two sizes, the first large picture stays first if it can" (a: 
     expect resized.rest_after_resize(strip, offset) == (same_place else resized.max_offset())
   }
 }
+
+test "a phone gets a sliver at each edge, even if the large width suits a desktop" {
+  carousel = gallery(360, large_width: 640)
+  expect widths_in_view(carousel, 0) == [264, 40, 40]
+  expect carousel.next_rest(0) == 272 and widths_in_view(carousel, 272) == [40, 264, 40]
+  expect carousel.max_offset() == 5168 and widths_in_view(carousel, 5168) == [40, 40, 264]
+
+  wider = gallery(390, large_width: 640)
+  expect widths_in_view(wider, wider.next_rest(0)) == [40, 294, 40]
+}
+
+test "a sliver is used as soon as it leaves the least large width" {
+  (container_width, widths): (Int, List<Int>) = each(
+    (191, [191]),
+    (192, [144, 40]),
+    (239, [191, 40]),
+    (240, [144, 40, 40]),
+    (435, [339, 40, 40]),
+    (436, [340, 40, 40]),
+  )
+
+  expect widths_in_view(gallery(container_width, large_width: 640), 0) == widths
+}
+
+test "slivers always leave one picture for the large slot" {
+  expect widths_in_view(gallery(360, large_width: 640, item_count: 3), 0) == [264, 40, 40]
+  expect widths_in_view(gallery(360, large_width: 640, item_count: 2), 0) == [312, 40]
+  expect widths_in_view(gallery(360, large_width: 640, item_count: 1), 0) == [360]
+}
+
+test "a small medium width is the least large width" {
+  expect [216, 215, 167].map(container_width => widths_in_view(gallery(container_width), 0))
+    == [[120, 40, 40], [167, 40], [167]]
+}
