@@ -74,14 +74,28 @@ pub fn Carousel.new(options: Options) -> Carousel fails InvalidOptions {
 
   // Slivers keep their width, and aren't given up while there's room for them and items to hint at.
   spec medium = options.medium_width else ((options.small_width + options.large_width) / 2)
-  spec room_for_slivers =
-    (options.container_width - medium) / max(options.small_width + options.gap, 1)
+  spec sliver_and_gap = max(options.small_width + options.gap, 1)
+  spec least_large = min(medium, 3 * sliver_and_gap)
+  spec room_for_slivers = (options.container_width - least_large) / sliver_and_gap
+  claim if succeeds and result.pattern.slot_count() < options.item_count {
+    result.pattern.small_count >= min(room_for_slivers, 2)
+      and result.pattern.small_width == min(options.small_width, options.container_width)
+  }
+
+  // The large width only goes under the medium one to make way for slivers, and then a single large
+  // slot takes all that they leave.
+  spec slivers = min(min(room_for_slivers, 2), options.item_count - 1)
+  spec beside_slivers = options.container_width - slivers * sliver_and_gap
   claim if succeeds {
-    result.pattern.large_width >= min(medium, options.container_width)
-      and if result.pattern.slot_count() < options.item_count {
-        result.pattern.small_count >= min(room_for_slivers, 2)
-          and result.pattern.small_width == min(options.small_width, options.container_width)
-      }
+    if slivers > 0 and beside_slivers < medium {
+      result.pattern.small_count == slivers
+        and result.pattern.small_width == options.small_width
+        and result.pattern.medium_count == 0
+        and result.pattern.large_count == 1
+        and result.pattern.large_width == beside_slivers >= least_large
+    } else {
+      result.pattern.large_width >= min(medium, options.container_width)
+    }
   }
 
   request = options.checked()

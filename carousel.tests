@@ -240,3 +240,27 @@ test "a small medium width is the least large width" {
   expect [216, 215, 167].map(container_width => widths_in_view(gallery(container_width), 0))
     == [[120, 40, 40], [167, 40], [167]]
 }
+
+test "at every rest, an edge that hides pictures has a sliver if there's room" {
+  small_width = each(1, 3)
+  gap = each(0, 2)
+  medium_width = each(4, 15, 16, 40)
+  item_count = each(2, 3, 4, 9)
+  options = Options { ..phone, item_count, large_width: 50, medium_width, small_width, gap }
+  least_large = min(medium_width, 3 * (small_width + gap))
+
+  for container_width in 1..=120 {
+    carousel = Carousel(Options { ..options, container_width })
+    has_room_for_one = container_width - (small_width + gap) >= least_large
+    has_room_for_two = container_width - 2 * (small_width + gap) >= least_large
+    for offset in carousel.resting_offsets() {
+      items = carousel.visible_items(offset)
+      left = items[0]
+      right = items[items.size - 1]
+      if has_room_for_two and left.index > 0 { expect left.visible.width == small_width }
+      if has_room_for_one and right.index < item_count - 1 {
+        expect right.visible.width == small_width
+      }
+    }
+  }
+}
