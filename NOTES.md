@@ -3,7 +3,7 @@
 ## Open questions
 - **How many items are "enough"?** Taken to be as many as would span the container at the preferred large width, with their gaps. Fewer keep that width, start at the left edge and don't scroll.
 - **What unit are sizes in?** Whole numbers, in a unit that the caller chooses, since floats can't add up exactly. So "continuously" means that one unit of scrolling moves nothing by more than one unit.
-- **Which edge gets the hint?** Both, whenever items are hidden beyond them.
+- **Which edge gets the hint?** Both, whenever items are hidden beyond them and there's room for two slivers (rule 6).
 - **What if a resize changes the gap or the item count too?** The place is still kept by the picture's index, and the strip takes its last rest if that picture is gone. Rests are a large width and a gap apart, so a new gap moves the offset even if the large slots are the same. Rule 7 is for the same pictures, and its second sentence for the same gap.
 
 ## Rules that must always hold
@@ -12,11 +12,11 @@
 3. Items never overlap.
 4. Nothing jumps: no edge moves farther than I scrolled, or against the way that I scrolled.
 5. A picture is cropped and never stretched, and its mask never reaches outside it.
-6. When items are hidden beyond an edge, a sliver rests at that edge, if my container has room for slivers.
+6. When items are hidden beyond an edge, a sliver rests at that edge, if my container has room for two. With room for one, that holds on the right. It has room if the slivers and their gaps leave at least the least large width, which is the smaller of the preferred medium width and three times the sum of a sliver's width and a gap.
 7. A resize leaves the picture that I was at resting at full size. One that changes neither the number of large slots nor their width leaves a resting strip at the same offset.
 
 ## Other rules
-- The pattern whose large width is nearest to the preferred one wins. Ties go to one that has a medium slot, and then to the nearest medium width.
+- Of the patterns that have the slivers that rule 6 asks for, the one whose large width is nearest to the preferred one wins. Ties go to one that has a medium slot, and then to the nearest medium width.
 - Slivers keep their width. One or two medium slots give way first, by about half the distance to the next size, and the large slots make up the rest.
 - If the items only just overflow the container, a medium slot may be as little as one unit narrower than the large ones.
 - If it gives a nearer large width, all the slots but the slivers share the room evenly. Those that come out a unit short count as medium, so there can be more than two.

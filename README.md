@@ -56,6 +56,8 @@ Lengths are whole numbers in any unit, so that they add up exactly. For motion f
 
 An offset beyond an end is taken as that end. The two lists take time in proportion to their length, and everything else takes constant time.
 
+A container has *room* for one sliver, or for two, if they and their gaps leave at least the *least large width*. That's the smaller of the preferred medium width and `3 * (small_width + gap)`. When items are hidden, the pattern has as many slivers as there's room for, up to two, and never more than one fewer than the items. If they leave less than the preferred medium width, one large slot takes all that's left. So with slivers of 40, a gap of 8 and a large width of 640, a container of 360 shows 40, 264, 40.
+
 After a resize, make a new Carousel, and keep the user's place with `offset = resized.rest_after_resize(strip, offset)`. The place is the first large picture at `strip.nearest_rest(offset)`, and it's the first large one afterward too. If too few pictures follow it for that, the strip takes its last rest, and that's the place from then on.
 
 ## The demo
@@ -67,12 +69,13 @@ demo/main.stet draws the strip at a series of offsets. Its arguments are the con
 ## What's proved
 These hold for all valid options and every offset. The claims are in carousel.stet and proved.stet.
 - At every rest, the visible items' widths and gaps add up exactly to the container's width, and none is cut off. That needs enough items to span the container at the preferred large width.
-- Every item, including the first and the last, has a rest where all of its content shows, and `rest_for` returns one. The large width is at least the preferred medium width, or the container's if that's less.
+- Every item, including the first and the last, has a rest where all of its content shows, and `rest_for` returns one.
+- The large width is at least the preferred medium width, or the container's if that's less. The one exception is where the slivers that there's room for leave less than that. Then one large slot takes all that's left, which is never under the least large width.
 - Items never overlap, and neighbors are always exactly one gap apart.
 - Nothing jumps. An item's edges and its content never move farther than the scroll, or against it.
 - A mask stays inside its content, and is the same size as its visible rectangle, which stays inside the container.
 - `visible_items` has exactly the items in view, in order.
-- At rest, a sliver sits at each edge that has items hidden beyond it. That needs room for two slivers and their gaps beside the preferred medium width. With room for one, it's only promised on the right.
+- At rest, a sliver sits at each edge that has items hidden beyond it. That needs room for two slivers, as defined above. With room for one, it's only promised on the right.
 - `nearest_rest`, `next_rest`, `previous_rest` and `rest_after_resize` return resting offsets.
 - Between any two carousels with the same item count, `rest_after_resize` keeps the first large picture at `nearest_rest` as the first large one, or takes the last rest if too few follow it. Either way that picture is at full size. If the number of large slots, their width and the gap are unchanged, a resting offset stays the same.
 - Valid options are always accepted, others are refused, and no call panics or overflows. A list can still be too long for memory.

@@ -18,7 +18,10 @@ pub spec fn fits(request: Request, pattern: Pattern) -> Bool {
   pattern.gap == request.gap
     and pattern.width() == request.container_width
     and pattern.large_count >= 1
-    and pattern.large_width >= min(request.medium_width, request.container_width)
+    and (pattern.large_width >= request.medium_width
+      or (pattern.large_count == 1
+        and pattern.medium_count == 0
+        and pattern.small_count == wanted_slivers(request)))
     and pattern.small_width == min(request.small_width, request.container_width)
     and pattern.slot_count() <= request.item_count
     and (pattern.slot_count() == request.item_count
@@ -38,7 +41,8 @@ pub fn best_pattern(request: Request) -> Pattern {
     return without_mediums(request, 0, request.item_count, request.large_width)
   }
 
-  // One large slot can always take whatever the slivers leave.
+  // One large slot can always take whatever the slivers leave. If that's under the preferred medium
+  // width, no other pattern fits.
   wanted = wanted_slivers(request)
   var best = without_mediums(request, wanted, 1, room(request, wanted, 1))
 
@@ -67,9 +71,15 @@ fn misfit(request: Request, pattern: Pattern) -> (Int, Bool, Int) {
   )
 }
 
-// One for each edge, unless that would leave a large slot less than the preferred medium width.
+// How narrow a large slot may get to make way for slivers. The medium width alone won't do, since
+// it may have been chosen for a much wider container.
+fn least_large_width(request: Request) -> Int {
+  min(request.medium_width, 3 * (request.small_width + request.gap))
+}
+
+// One for each edge, unless that would leave a large slot less than its least width.
 pub fn wanted_slivers(request: Request) -> UpToTwo {
-  spare = request.container_width - request.medium_width
+  spare = request.container_width - least_large_width(request)
   min(spare / (request.small_width + request.gap), request.item_count - 1).clamp(0, 2)
 }
 
