@@ -153,6 +153,7 @@ test "the largest options work at both ends and in the middle" {
   expect used_width(carousel, offset) == most
   expect carousel.item(index, offset)?.visible.width == carousel.pattern.large_width
   expect carousel.item(index, offset - 1) is not none
+  expect carousel.rest_after_resize(carousel, offset) == offset
 }
 
 // A gallery of 20 pictures.

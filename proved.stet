@@ -100,6 +100,7 @@ pub proof fn resizing_keeps_the_place(strip: Carousel, resized: Carousel, offset
   // Even at the last rest, the item that the user was at is at full size.
   claim if strip.item_count > 0 { resized.shows_in_full(place, rest) }
 
+  // In both carousels, the large slots at a stop start with the item of that number.
   stop = strip.nearest_stop(offset)
   index_splits(stop, 0, strip.step())
   prove every index in stop..stop + strip.pattern.large_count {
