@@ -113,6 +113,12 @@ pub spec fn Carousel.rests_at(self, offset: Int) -> Bool {
   0 <= offset <= @max_offset() and offset % @step() == 0
 }
 
+// Whether an offset is nearer to `from` than another one is, or as near and no earlier.
+pub spec fn is_preferred(offset: Int, over: Int, from: Int) -> Bool {
+  distance = (offset - from).abs()
+  distance < (over - from).abs() or (distance == (over - from).abs() and offset >= over)
+}
+
 // The items that are in view, from left to right. It spends no time on the hidden ones.
 pub fn Carousel.visible_items(self, offset: Int) -> List<Item> {
   claim every item in result { @item(item.index, offset) == item }
@@ -216,20 +222,33 @@ pub fn Carousel.resting_offsets(self) -> List<Int> {
 // The resting offset to settle at when a drag ends. A tie goes to the later one.
 pub fn Carousel.nearest_rest(self, offset: Int) -> Int {
   claim @rests_at(result)
+  claim every rest: Int {
+    if @rests_at(rest) { is_preferred(result, over: rest, from: offset) }
+  }
 
   @nearest_stop(offset) * @step()
 }
 
 // The first resting offset after this offset, or the last one if there's none.
 pub fn Carousel.next_rest(self, offset: Int) -> Int {
+  spec from = offset.clamp(0, @max_offset())
   claim @rests_at(result)
+  claim if from < @max_offset() { result > from } else { result == @max_offset() }
+  claim every rest: Int {
+    if @rests_at(rest) and rest > from { result <= rest }
+  }
 
   min(@stop_behind(offset) + 1, @last_stop()) * @step()
 }
 
 // The last resting offset before this offset, or 0 if there's none.
 pub fn Carousel.previous_rest(self, offset: Int) -> Int {
+  spec from = offset.clamp(0, @max_offset())
   claim @rests_at(result)
+  claim if from > 0 { result < from } else { result == 0 }
+  claim every rest: Int {
+    if @rests_at(rest) and rest < from { result >= rest }
+  }
 
   max(@within_strip(offset) - 1, 0) / @step() * @step()
 }
