@@ -53,6 +53,7 @@ pub type Carousel {
   pub readonly pattern: Pattern,
 }
   claim @pattern.slot_count() <= @item_count
+  claim @pattern.has_distinct_sizes()
 
   // Either the slots fill the container, or every item is large and there's room to spare.
   claim (@pattern.width() == @container_width and @pattern.large_count >= 1)
@@ -72,6 +73,13 @@ pub fn Carousel.new(options: Options) -> Carousel fails InvalidOptions {
   spec span = options.item_count * options.large_width + (options.item_count - 1) * options.gap
   claim if succeeds { result.is_filled() == (span >= options.container_width) }
 
+  // Fewer keep the preferred width, and each has a large slot, so the strip doesn't scroll.
+  claim if succeeds and span < options.container_width {
+    result.pattern.large_width == options.large_width
+      and result.pattern.large_count == options.item_count
+      and result.max_offset() == 0
+  }
+
   // Slivers keep their width, and aren't given up while there's room for them and items to hint at.
   spec medium = options.medium_width else ((options.small_width + options.large_width) / 2)
   spec sliver_and_gap = max(options.small_width + options.gap, 1)
@@ -80,6 +88,11 @@ pub fn Carousel.new(options: Options) -> Carousel fails InvalidOptions {
   claim if succeeds and result.pattern.slot_count() < options.item_count {
     result.pattern.small_count >= min(room_for_slivers, 2)
       and result.pattern.small_width == min(options.small_width, options.container_width)
+  }
+
+  // A medium slot is wider than the slivers that were asked for, even in a pattern that has none.
+  claim if succeeds and result.pattern.side_count() > 0 {
+    result.pattern.small_width == options.small_width
   }
 
   // The large width only goes under the medium one to make way for slivers, and then a single large

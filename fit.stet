@@ -18,6 +18,7 @@ pub spec fn fits(request: Request, pattern: Pattern) -> Bool {
   pattern.gap == request.gap
     and pattern.width() == request.container_width
     and pattern.large_count >= 1
+    and pattern.has_distinct_sizes()
     and (pattern.large_width >= request.medium_width
       or (pattern.large_count == 1
         and pattern.medium_count == 0

@@ -42,6 +42,14 @@ pub spec fn Pattern.width(self) -> Int {
     + (@slot_count() - 1) * @gap
 }
 
+// Whether the sizes that are in use can be told apart, so that only large slots show all of an
+// item.
+pub spec fn Pattern.has_distinct_sizes(self) -> Bool {
+  (@small_count == 0 or @small_width < @large_width)
+    and (@medium_count == 0
+      or @small_width < @medium_width <= @medium_width + @medium_extra < @large_width)
+}
+
 // The shift away from the strip's ends. It puts a sliver at each edge, or a lone one on the right.
 internal fn Pattern.usual_shift(self) -> Int {
   if @small_count == 2 { 1 + @medium_count / 2 } else { 0 }
