@@ -77,6 +77,7 @@ These hold for all valid options and every offset. The claims are in carousel.st
 - A mask stays inside its content, and is the same size as its visible rectangle, which stays inside the container.
 - `visible_items` has exactly the items in view, in order.
 - At rest, a sliver sits at each edge that has items hidden beyond it. That needs room for two slivers, as defined above. With room for one, it's only promised on the right.
+- At every rest, the large slots are together, with the medium ones beside them and the slivers outermost. Side slots cross the large ones only when the items on their side run out: first a sliver, then the medium slots, then the other sliver.
 - `nearest_rest` returns the nearest rest, and the later of two that are as near. `next_rest` and `previous_rest` return the first rest in their direction, or the end of the strip if there's none.
 - `rest_after_resize` returns a resting offset.
 - Between any two carousels with the same item count, `rest_after_resize` keeps the first large picture at `nearest_rest` as the first large one, or takes the last rest if too few follow it. Either way that picture is at full size. If the number of large slots, their width and the gap are unchanged, a resting offset stays the same.
@@ -85,4 +86,4 @@ These hold for all valid options and every offset. The claims are in carousel.st
 ## What's only tested
 - How near the chosen widths are to the preferred ones, by examples and against a search.
 - That `rest_for` picks the right one of the rests.
-- The order of the slots as the pattern shifts, and that content is centered on its frame.
+- That content is centered on its frame.

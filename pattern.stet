@@ -93,6 +93,32 @@ internal proof fn slot_has_its_width(pattern: Pattern, shift: Count, slot: Int) 
   }
 }
 
+// A sliver comes first if any side slot is before the large ones, and the other one joins it last.
+// The medium slots are next to the large ones, and the first of them has any odd unit.
+internal spec fn Pattern.slot_width(self, shift: Int, slot: Int) -> Int {
+  slivers_before = if shift == @side_count() {
+    @small_count
+  } else {
+    min(shift, min(@small_count, 1))
+  }
+
+  first_medium = if slivers_before < shift { slivers_before } else { shift + @large_count }
+
+  if shift <= slot < shift + @large_count {
+    @large_width
+  } else if slivers_before <= slot < slivers_before + @large_count + @medium_count {
+    @medium_width + if slot == first_medium { @medium_extra } else { 0 }
+  } else {
+    @small_width
+  }
+}
+
+internal proof fn slots_are_in_order(pattern: Pattern, shift: Count, slot: Int) {
+  require -limit <= slot < limit, shift <= pattern.side_count()
+  claim pattern.edge(shift, slot + 1) - pattern.edge(shift, slot) - pattern.gap
+    == pattern.slot_width(shift, slot)
+}
+
 internal proof fn shifting_moves_edges_left(pattern: Pattern, shift: Count, slot: Int) {
   require -limit <= slot <= limit, shift < pattern.side_count() <= limit
   claim 0 <= pattern.edge(shift, slot) - pattern.edge(shift + 1, slot) <= pattern.large_width

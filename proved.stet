@@ -76,6 +76,49 @@ pub proof fn slivers_hint_at_hidden_items(carousel: Carousel, offset: Int) {
   }
 }
 
+// Which items show at the nth rest, and how wide each item is there, whether or not it shows.
+pub proof fn items_rest_in_the_order_of_the_slots(carousel: Carousel, n: Count, index: Count) {
+  require carousel.rests_at(n * carousel.step()), index < carousel.item_count
+
+  // Two slivers usually rest one at each edge, with half of the medium slots on the left, rounded
+  // down. Otherwise the large slots usually come first. Side slots only cross for lack of items.
+  spec pattern = carousel.pattern
+  spec usually_before = if pattern.small_count == 2 { 1 + pattern.medium_count / 2 } else { 0 }
+  spec before = max(min(usually_before, n), n + pattern.slot_count() - carousel.item_count)
+  spec slot = index - n + before
+  spec offset = n * carousel.step()
+
+  claim (carousel.item(index, offset) is not none) == (0 <= slot < pattern.slot_count())
+  claim carousel.frame(index, offset) is some(frame)
+    and frame.width == pattern.slot_width(before, slot)
+    and if slot == 0 { frame.x == 0 }
+
+  index_splits(n, 0, carousel.step())
+  only_whole_items_show_at_rest(carousel, index, offset)
+  slots.slots_are_in_order(pattern, before, slot)
+}
+
+// At rest, widths rise toward the large slots and fall after them, apart from one odd unit.
+pub proof fn no_item_rests_between_wider_ones(
+  carousel: Carousel,
+  offset: Int,
+  left: Count,
+  middle: Count,
+  right: Count,
+) {
+  require carousel.rests_at(offset), left < middle < right < carousel.item_count
+
+  claim carousel.frame(left, offset) is some(a)
+    and carousel.frame(middle, offset) is some(b)
+    and carousel.frame(right, offset) is some(c)
+    and b.width >= min(a.width, c.width) - carousel.pattern.medium_extra
+
+  n = offset / carousel.step()
+  items_rest_in_the_order_of_the_slots(carousel, n, left)
+  items_rest_in_the_order_of_the_slots(carousel, n, middle)
+  items_rest_in_the_order_of_the_slots(carousel, n, right)
+}
+
 spec fn Carousel.shows_in_full(self, index: Int, offset: Int) -> Bool {
   @item(index, offset) is some(item) and item.mask.width == @pattern.large_width
 }
