@@ -21,6 +21,6 @@
 - If the items only just overflow the container, a medium slot may be as little as one unit narrower than the large ones.
 - If it gives a nearer large width, all the slots but the slivers share the room evenly. Those that come out a unit short count as medium, so there can be more than two.
 - Slivers may be left out when every item has a slot.
-- A hidden item is as wide as a sliver, and slides in or out at that width.
+- A hidden item rests at a sliver's width, and slides in or out at that width. At an edge that has no sliver, it grows from that width as it slides in, and shrinks to it as it slides out.
 - Rests are evenly spaced, so near the ends, where the pattern shifts, items move more slowly than the scroll.
 - A carousel with no items shows nothing, and has one rest, at 0.

@@ -74,6 +74,8 @@ These hold for all valid options and every offset. The claims are in carousel.st
 - Slivers have the width that you asked for. A medium slot is strictly between that and the large width, and a sliver is narrower than a large slot.
 - Items never overlap, and neighbors are always exactly one gap apart.
 - Nothing jumps. An item's edges and its content never move farther than the scroll, or against it.
+- Between two rests, an item's edges move at a steady rate, to within a unit. In a pattern with two slivers, an item is a sliver whenever any of it is outside the container.
+- Content is centered on its frame, and an odd unit is cropped from the right.
 - A mask stays inside its content, and is the same size as its visible rectangle, which stays inside the container.
 - `visible_items` has exactly the items in view, in order.
 - At rest, a sliver sits at each edge that has items hidden beyond it. That needs room for two slivers, as defined above. With room for one, it's only promised on the right.
@@ -86,4 +88,3 @@ These hold for all valid options and every offset. The claims are in carousel.st
 ## What's only tested
 - How near the chosen widths are to the preferred ones, by examples and against a search.
 - That `rest_for` picks the right one of the rests.
-- That content is centered on its frame.

@@ -197,6 +197,11 @@ pub fn Carousel.item(self, index: Int, offset: Int) -> Item? {
       and visible.is_inside(@container_width, @item_height)
   }
 
+  // The frame crops as much from each side of the content, and any odd unit from the right.
+  claim if result is some(Item { frame, content_x, .. }) {
+    0 <= (content_x + @pattern.large_width - (frame.x + frame.width)) - (frame.x - content_x) <= 1
+  }
+
   frame = try @frame(index, offset)
   left = max(frame.x, 0)
   right = min(frame.x + frame.width, @container_width)
@@ -212,6 +217,7 @@ pub fn Carousel.item(self, index: Int, offset: Int) -> Item? {
 pub fn Carousel.frame(self, index: Int, offset: Int) -> Rect? {
   claim (result is not none) == (0 <= index < @item_count)
   claim if result is some(frame) { @pattern.small_width <= frame.width <= @pattern.large_width }
+  claim if result is some(frame) { frame.y == 0 and frame.height == @item_height }
 
   if not 0 <= index < @item_count { return none }
   proof width_is_between_the_sizes(self, index, offset)

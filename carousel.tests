@@ -231,6 +231,12 @@ test "a sliver is used as soon as it leaves the least large width" {
   expect widths_in_view(gallery(container_width, large_width: 640), 0) == widths
 }
 
+test "at an edge that has no sliver, an item shrinks to one as it slides out" {
+  carousel = gallery(215)
+  expect [0, 100, 175].map(offset => frames(carousel, offset)[0])
+    == [span(0, 167), span(-27, 94), span(-48, 40)]
+}
+
 test "slivers always leave one picture for the large slot" {
   expect widths_in_view(gallery(360, large_width: 640, item_count: 3), 0) == [264, 40, 40]
   expect widths_in_view(gallery(360, large_width: 640, item_count: 2), 0) == [312, 40]

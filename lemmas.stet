@@ -79,6 +79,21 @@ proof fn edge_moves_by_at_most_one(carousel: Carousel, index: Count, offset: Int
   }
 }
 
+proof fn edge_moves_steadily(carousel: Carousel, index: Count, stop: Count, past: Int) {
+  require stop < carousel.last_stop(), 0 <= past < carousel.step()
+
+  spec step = carousel.step()
+  spec from = carousel.edge(index, stop * step)
+  spec to = carousel.edge(index, stop * step + step)
+  claim from - carousel.edge(index, stop * step + past) == (from - to) * past / step
+
+  index_splits(stop, 0, step)
+  index_splits(stop, past, step)
+  index_splits(stop + 1, 0, step)
+  prove from == carousel.resting_edge(index, stop)
+  prove to == carousel.resting_edge(index, stop + 1)
+}
+
 proof fn edge_follows_the_scroll(carousel: Carousel, index: Count, from: Int, to: Int) {
   require from <= to
   claim 0 <= carousel.edge(index, from) - carousel.edge(index, to) <= to - from
@@ -163,6 +178,24 @@ proof fn only_whole_items_show_at_rest(carousel: Carousel, index: Count, offset:
   } else {
     edges_are_in_order(carousel, offset, end, index)
   }
+}
+
+proof fn only_slivers_reach_the_edges(carousel: Carousel, index: Count, stop: Count) {
+  require index < carousel.item_count, stop <= carousel.last_stop()
+  require carousel.pattern.small_count == 2
+
+  spec pattern = carousel.pattern
+  spec shift = carousel.shift(stop)
+  spec slot = index - carousel.first_shown(stop)
+  spec left = carousel.resting_edge(index, stop)
+  spec right = carousel.resting_edge(index + 1, stop) - pattern.gap
+  claim if 0 <= slot < pattern.slot_count() { left >= 0 and right <= carousel.container_width }
+  claim if slot < min(shift, 1)
+      or slot >= pattern.slot_count() - min(pattern.side_count() - shift, 1) {
+    right - left == pattern.small_width
+  }
+
+  slots.slots_are_in_order(pattern, shift, slot)
 }
 
 proof fn large_slots_show_whole_items(carousel: Carousel, index: Count, stop: Count) {

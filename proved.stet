@@ -31,6 +31,40 @@ pub proof fn items_never_jump(carousel: Carousel, index: Count, from: Int, to: I
   edge_follows_the_scroll(carousel, index + 1, from, to)
 }
 
+// Between two rests, both sides of an item move steadily from one slot to the next, to within the
+// unit that's lost to rounding.
+pub proof fn items_move_steadily(carousel: Carousel, index: Count, rest: Int, past: Int) {
+  require index < carousel.item_count, carousel.rests_at(rest), rest < carousel.max_offset()
+  require 0 <= past < carousel.step()
+
+  spec step = carousel.step()
+  claim carousel.frame(index, rest) is some(a)
+    and carousel.frame(index, rest + past) is some(b)
+    and carousel.frame(index, rest + step) is some(c)
+    and a.x - b.x == (a.x - c.x) * past / step
+    and (a.x + a.width) - (b.x + b.width) == ((a.x + a.width) - (c.x + c.width)) * past / step
+
+  edge_moves_steadily(carousel, index, rest / step, past)
+  edge_moves_steadily(carousel, index + 1, rest / step, past)
+}
+
+// With a sliver for each edge, an item is a sliver whenever any of it is outside the container.
+pub proof fn items_slide_in_and_out_as_slivers(carousel: Carousel, index: Count, offset: Int) {
+  require index < carousel.item_count, carousel.pattern.small_count == 2
+
+  claim carousel.frame(index, offset) is some(frame)
+    and (frame.width == carousel.pattern.small_width
+      or (frame.x >= 0 and frame.x + frame.width <= carousel.container_width))
+
+  // Either the item is a sliver at the stops on both sides, or it's inside the container at both.
+  stop = carousel.stop_behind(offset)
+  next = min(stop + 1, carousel.last_stop())
+  only_slivers_reach_the_edges(carousel, index, stop)
+  only_slivers_reach_the_edges(carousel, index, next)
+  edge_is_between_its_rests(carousel, index, offset)
+  edge_is_between_its_rests(carousel, index + 1, offset)
+}
+
 // If the first item is hidden, a sliver rests at the left edge, and likewise for the last item and
 // the right edge. A pattern with one sliver only hints on the right.
 pub proof fn slivers_hint_at_hidden_items(carousel: Carousel, offset: Int) {
