@@ -69,7 +69,7 @@ demo/main.stet draws the strip at a series of offsets. Its arguments are the con
 ## What's proved
 These hold for all valid options and every offset. The claims are in carousel.stet and proved.stet.
 - At every rest, the visible items' widths and gaps add up exactly to the container's width, and none is cut off. That needs enough items to span the container at the preferred large width. Fewer all keep that width, and don't scroll.
-- Every item, including the first and the last, has a rest where all of its content shows, and `rest_for` returns one.
+- Every item, including the first and the last, has a rest where all of its content shows, and `rest_for` returns the nearest one, or the later of two that are as near.
 - The large width is at least the preferred medium width, or the container's if that's less. The one exception is where the slivers that there's room for leave less than that. Then one large slot takes all that's left, which is never under the least large width.
 - Slivers have the width that you asked for. A medium slot is strictly between that and the large width, and a sliver is narrower than a large slot.
 - Items never overlap, and neighbors are always exactly one gap apart.
@@ -87,4 +87,3 @@ These hold for all valid options and every offset. The claims are in carousel.st
 
 ## What's only tested
 - How near the chosen widths are to the preferred ones, by examples and against a search.
-- That `rest_for` picks the right one of the rests.

@@ -126,6 +126,10 @@ pub spec fn Carousel.rests_at(self, offset: Int) -> Bool {
   0 <= offset <= @max_offset() and offset % @step() == 0
 }
 
+pub spec fn Carousel.shows_in_full(self, index: Int, offset: Int) -> Bool {
+  @item(index, offset) is some(item) and item.mask.width == @pattern.large_width
+}
+
 // Whether an offset is nearer to `from` than another one is, or as near and no earlier.
 pub spec fn is_preferred(offset: Int, over: Int, from: Int) -> Bool {
   distance = (offset - from).abs()
@@ -272,8 +276,8 @@ pub fn Carousel.previous_rest(self, offset: Int) -> Int {
   max(@within_strip(offset) - 1, 0) / @step() * @step()
 }
 
-// The resting offset nearest to `from` at which an item is at full size. It's none if there's no
-// such item.
+// The resting offset nearest to `from` at which an item is at full size. A tie goes to the later
+// one. It's none if there's no such item.
 pub fn Carousel.rest_for(self, index: Int, from: Int = 0) -> Int? {
   claim (result is not none) == (0 <= index < @item_count)
   claim if result is some(offset) {
@@ -282,9 +286,25 @@ pub fn Carousel.rest_for(self, index: Int, from: Int = 0) -> Int? {
       and item.mask.width == @pattern.large_width
   }
 
+  claim if result is some(offset) {
+    every rest: Int {
+      if @rests_at(rest) and @shows_in_full(index, rest) {
+        is_preferred(offset, over: rest, from: from)
+      }
+    }
+  }
+
   if not 0 <= index < @item_count { return none }
   stop = @nearest_stop(from).clamp(index - @pattern.large_count + 1, index)
   proof large_slots_show_whole_items(self, index, stop)
+  prove every rest: Int {
+    if @rests_at(rest) and @shows_in_full(index, rest) {
+      is_preferred(stop * @step(), over: rest, from: from)
+    }
+  } by {
+    only_large_slots_show_whole_items(self, index, rest)
+  }
+
   stop * @step()
 }
 

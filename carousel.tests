@@ -34,6 +34,19 @@ test "the nearest, next and previous rests match a search of them all" (sample: 
   }
 }
 
+test "the rest for an item matches a search of those that show it in full" (sample: Sample) {
+  carousel = Carousel(sample.options())
+  for index in 0..carousel.item_count {
+    rests = carousel.resting_offsets().filter(rest => {
+      carousel.item(index, rest)?.visible.width == carousel.pattern.large_width
+    })
+
+    for from in -2..=carousel.max_offset() + 2 {
+      expect carousel.rest_for(index, from) == rests.min_by(rest => ((rest - from).abs(), -rest))
+    }
+  }
+}
+
 fn frames(carousel: Carousel, offset: Int) -> List<Rect> {
   List.filled_by(carousel.item_count, index => carousel.frame(index, offset) else panic("no frame"))
 }

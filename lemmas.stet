@@ -214,3 +214,40 @@ proof fn large_slots_show_whole_items(carousel: Carousel, index: Count, stop: Co
     index - carousel.first_shown(stop),
   )
 }
+
+proof fn only_large_slots_show_whole_items(carousel: Carousel, index: Count, offset: Int) {
+  spec stop = offset / carousel.step()
+  claim if carousel.rests_at(offset) and carousel.shows_in_full(index, offset) {
+    stop <= index < stop + carousel.pattern.large_count
+  }
+
+  if carousel.rests_at(offset) and index < carousel.item_count {
+    only_whole_items_show_at_rest(carousel, index, offset)
+    slots.slots_are_in_order(
+      carousel.pattern,
+      carousel.shift(stop),
+      index - carousel.first_shown(stop),
+    )
+  }
+}
+
+proof fn large_slots_start_at_the_stop(carousel: Carousel, stop: Count) {
+  require stop <= carousel.last_stop()
+
+  spec offset = stop * carousel.step()
+  claim carousel.is_first_large(stop, offset)
+
+  index_splits(stop, 0, carousel.step())
+  prove carousel.rests_at(offset)
+  prove every index in stop..stop + carousel.pattern.large_count {
+    carousel.shows_in_full(index, offset)
+  } by {
+    large_slots_show_whole_items(carousel, index, stop)
+  }
+
+  prove every index in 0..carousel.item_count {
+    if carousel.shows_in_full(index, offset) { stop <= index < stop + carousel.pattern.large_count }
+  } by {
+    only_large_slots_show_whole_items(carousel, index, offset)
+  }
+}

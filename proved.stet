@@ -153,13 +153,11 @@ pub proof fn no_item_rests_between_wider_ones(
   items_rest_in_the_order_of_the_slots(carousel, n, right)
 }
 
-spec fn Carousel.shows_in_full(self, index: Int, offset: Int) -> Bool {
-  @item(index, offset) is some(item) and item.mask.width == @pattern.large_width
-}
-
-// Whether the large slots hold this item and the ones that follow it.
+// Whether the large slots hold this item and the ones that follow it, and no other is at full size.
 spec fn Carousel.is_first_large(self, first: Int, offset: Int) -> Bool {
-  every index in first..first + @pattern.large_count { @shows_in_full(index, offset) }
+  every index in 0..@item_count {
+    @shows_in_full(index, offset) == (first <= index < first + @pattern.large_count)
+  }
 }
 
 pub proof fn resizing_keeps_the_place(strip: Carousel, resized: Carousel, offset: Int) {
@@ -177,21 +175,10 @@ pub proof fn resizing_keeps_the_place(strip: Carousel, resized: Carousel, offset
   // Even at the last rest, the item that the user was at is at full size.
   claim if strip.item_count > 0 { resized.shows_in_full(place, rest) }
 
-  // In both carousels, the large slots at a stop start with the item of that number.
   stop = strip.nearest_stop(offset)
   index_splits(stop, 0, strip.step())
-  prove every index in stop..stop + strip.pattern.large_count {
-    strip.shows_in_full(index, stop * strip.step())
-  } by {
-    large_slots_show_whole_items(strip, index, stop)
-  }
-
-  new_stop = min(stop, resized.last_stop())
-  prove every index in new_stop..new_stop + resized.pattern.large_count {
-    resized.shows_in_full(index, rest)
-  } by {
-    large_slots_show_whole_items(resized, index, new_stop)
-  }
+  large_slots_start_at_the_stop(strip, stop)
+  large_slots_start_at_the_stop(resized, min(stop, resized.last_stop()))
 }
 
 pub proof fn resizing_around_the_same_large_slots_moves_nothing(
