@@ -19,6 +19,7 @@ pub data Sample {
   up_to_medium: Int where 1 <= it <= 20,
   up_to_large: Int where 1 <= it <= 20,
   gap: Int where 0 <= it <= 12,
+  has_default_medium: Bool,
 }
 
 pub fn Sample.options(self) -> Options {
@@ -27,7 +28,7 @@ pub fn Sample.options(self) -> Options {
     container_width: @container_width,
     item_height: 30,
     large_width: @small_width + @up_to_medium + @up_to_large,
-    medium_width: @small_width + @up_to_medium,
+    medium_width: if @has_default_medium { none } else { @small_width + @up_to_medium },
     small_width: @small_width,
     gap: @gap,
   }
