@@ -86,4 +86,4 @@ These hold for all valid options and every offset. The claims are in carousel.st
 - Valid options are always accepted, others are refused, and no call panics or overflows. A list can still be too long for memory.
 
 ## What's only tested
-- How near the chosen widths are to the preferred ones, by examples and against a search.
+- That the best pattern is chosen. Its large width and the tie-breaks are compared with a search of every pattern that NOTES.md allows, in small containers.

@@ -53,8 +53,11 @@ pub fn best_pattern(request: Request) -> Pattern {
       most = request.item_count - slivers
       fitting = if slivers == wanted { slots_that_fit(request, slivers, mediums) } else { most }
 
-      for slots in [min(fitting, most), min(fitting + 1, most)] {
-        pattern = candidate(request, slivers, slots, mediums) else continue
+      // If an even share comes out exactly, one more slot may give the same large width along with
+      // medium slots, which wins a tie.
+      most_added = if mediums == 0 { 2 } else { 1 }
+      for added in 0..=most_added {
+        pattern = candidate(request, slivers, min(fitting + added, most), mediums) else continue
         if misfit(request, pattern) < misfit(request, best) { best = pattern }
       }
     }
@@ -126,7 +129,12 @@ fn candidate(request: Request, slivers: UpToTwo, slots: Int, mediums: UpToTwo) -
 
   left_over = shared - larges * request.large_width
   excess = left_over - left_over.clamp(mediums * narrowest, mediums * widest)
-  with_mediums(request, slivers, larges, request.large_width + excess / larges, mediums)
+
+  // The medium slots also take what can't be divided among the large ones. If that would make them
+  // reach another size, the large ones give one more unit each.
+  large_width = request.large_width + excess / larges
+  with_mediums(request, slivers, larges, large_width, mediums)
+    else with_mediums(request, slivers, larges, large_width + excess.sign(), mediums)
 }
 
 // Gives the medium slots exactly what the others leave. Returns none if they wouldn't be between

@@ -1,5 +1,6 @@
 import ./options { Options }
 import ./samples { Sample, phone }
+import ./search { Choice }
 
 // The slots' widths at the start of the strip.
 fn widths(options: Options) -> List<Int> {
@@ -43,6 +44,49 @@ test "the container is filled even when the sizes are too close for medium slots
   expect widths(Options { ..options, container_width: 333 }) == [43, 42, 42, 42, 42, 42, 40, 40]
 }
 
+test "the large slots shrink by a unit, where a medium one would otherwise be a sliver" {
+  options = Options {
+    ..phone,
+    item_count: 21,
+    container_width: 85,
+    large_width: 12,
+    medium_width: 6,
+    small_width: 5,
+  }
+
+  expect widths(options) == [11, 11, 7, 6, 5, 5]
+
+  // Three slots of 21 would be as near, but have no medium one.
+  close = Options { ..options, large_width: 20, medium_width: 12, small_width: 11, gap: 0 }
+  expect widths(close) == [19, 19, 13, 12, 11, 11]
+}
+
+test "the large slots grow by a unit, where a medium one would otherwise be as wide" {
+  options = Options {
+    ..phone,
+    item_count: 27,
+    container_width: 205,
+    large_width: 17,
+    small_width: 7,
+    gap: 6,
+  }
+
+  expect widths(options) == List.filled(7, 18) + [11, 7, 7]
+}
+
+test "of two even shares that are as near, the one with the nearer medium width wins" {
+  options = Options {
+    ..phone,
+    item_count: 26,
+    container_width: 91,
+    large_width: 8,
+    small_width: 4,
+    gap: 2,
+  }
+
+  expect widths(options) == [7] + List.filled(9, 6) + [4, 4]
+}
+
 test "too few items keep their preferred width" {
   count = each(0..=3)
   expect widths(Options { ..phone, item_count: count, container_width: each(616, 617, 5000) })
@@ -70,5 +114,45 @@ test "a search finds no large width that's nearer to the preferred one" (sample:
         }
       }
     }
+  }
+}
+
+fn expect_the_best_choice(options: Options) {
+  count = options.item_count
+  if count * options.large_width + (count - 1) * options.gap < options.container_width { return }
+
+  pattern = best_pattern(options.checked())
+  chosen = Choice {
+    slivers: pattern.small_count,
+    larges: pattern.large_count,
+    large_width: pattern.large_width,
+    medium_widths: copy widths(options)[pattern.large_count..][..pattern.medium_count],
+  }
+
+  choices = search.choices(options)
+  expect choices.has(chosen)
+  expect choices.filter(choice => search.rank(options, choice) < search.rank(options, chosen)) == []
+}
+
+test "the pattern is an allowed one, and a search finds none better" (sample: Sample) {
+  expect_the_best_choice(sample.options())
+}
+
+// Rounding matters most when the sizes are close, and few drawn samples meet such a case.
+test "a search finds no better pattern in any small container" {
+  small_width = each(1, 5)
+  medium_width = small_width + each(1, 2, 5)
+  large_width = medium_width + each(1, 2, 4, 7)
+  options = Options {
+    ..phone,
+    item_count: each(3, 6, 12),
+    large_width,
+    medium_width,
+    small_width,
+    gap: each(0, 2, 8),
+  }
+
+  for container_width in 1..=120 {
+    expect_the_best_choice(Options { ..options, container_width })
   }
 }
