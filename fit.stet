@@ -19,6 +19,7 @@ pub spec fn fits(request: Request, pattern: Pattern) -> Bool {
     and pattern.width() == request.container_width
     and pattern.large_count >= 1
     and pattern.has_distinct_sizes()
+    and mediums_give_way_by_half(request, pattern)
     and (pattern.large_width >= request.medium_width
       or (pattern.large_count == 1
         and pattern.medium_count == 0
@@ -27,6 +28,21 @@ pub spec fn fits(request: Request, pattern: Pattern) -> Bool {
     and pattern.slot_count() <= request.item_count
     and (pattern.slot_count() == request.item_count
       or pattern.small_count == wanted_slivers(request))
+}
+
+// Whether the medium slots are an even share, or else one or two that give way no more than they
+// may.
+spec fn mediums_give_way_by_half(request: Request, pattern: Pattern) -> Bool {
+  pattern.is_even_share()
+    or (pattern.medium_count <= 2
+      and pattern.mediums_are_about(
+        (request.small_width + request.medium_width + 1) / 2,
+        if pattern.slot_count() == request.item_count {
+          request.large_width - 1
+        } else {
+          (request.medium_width + request.large_width) / 2
+        },
+      ))
 }
 
 pub fn best_pattern(request: Request) -> Pattern {

@@ -50,6 +50,18 @@ pub spec fn Pattern.has_distinct_sizes(self) -> Bool {
       or @small_width < @medium_width <= @medium_width + @medium_extra < @large_width)
 }
 
+// Whether any medium slots are only a unit short of the large ones.
+pub spec fn Pattern.is_even_share(self) -> Bool {
+  @medium_count == 0 or (@medium_width == @large_width - 1 and @medium_extra == 0)
+}
+
+// Whether the medium slots are within a range, apart from what can't be divided among the large
+// ones.
+pub spec fn Pattern.mediums_are_about(self, narrowest: Int, widest: Int) -> Bool {
+  total = @medium_count * @medium_width + @medium_extra
+  @medium_count * narrowest - @large_count < total < @medium_count * widest + @large_count
+}
+
 // The shift away from the strip's ends. It puts a sliver at each edge, or a lone one on the right.
 internal fn Pattern.usual_shift(self) -> Int {
   if @small_count == 2 { 1 + @medium_count / 2 } else { 0 }
