@@ -127,7 +127,32 @@ pub fn Carousel.new(options: Options) -> Carousel fails InvalidOptions {
     }
   }
 
+  // The medium slots give way first. If up to two of them can fill what's left by going no more
+  // than halfway, the large slots keep the preferred width.
+  spec hints = max(slivers, 0)
+  spec room = options.container_width + options.gap - hints * sliver_and_gap
+  claim every larges in 1..=options.item_count {
+    every mediums in 0..=2 {
+      left_over = room - larges * (options.large_width + options.gap) - mediums * options.gap
+      if succeeds
+          and hints + larges + mediums <= options.item_count
+          and mediums * narrowest <= left_over <= mediums * widest {
+        result.pattern.large_width == options.large_width
+      }
+    }
+  }
+
   request = options.checked()
+  prove hints == fit.wanted_slivers(request)
+  prove every larges in 1..=options.item_count {
+    every mediums in 0..=2 {
+      left_over = room - larges * (options.large_width + options.gap) - mediums * options.gap
+      fit.leaves_room_for(request, larges, mediums)
+        == (hints + larges + mediums <= options.item_count
+          and mediums * narrowest <= left_over <= mediums * widest)
+    }
+  }
+
   Carousel {
     item_count: request.item_count,
     container_width: request.container_width,

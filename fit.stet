@@ -45,6 +45,33 @@ spec fn mediums_give_way_by_half(request: Request, pattern: Pattern) -> Bool {
       ))
 }
 
+// Whether this many large slots can keep the preferred width beside the wanted slivers, with the
+// medium slots giving way by no more than half.
+pub spec fn leaves_room_for(request: Request, larges: Count, mediums: UpToTwo) -> Bool {
+  slivers = wanted_slivers(request)
+  left_over = request.container_width
+    + request.gap
+    - slivers * (request.small_width + request.gap)
+    - larges * (request.large_width + request.gap)
+    - mediums * request.gap
+
+  larges >= 1
+    and slivers + larges + mediums <= request.item_count
+    and mediums * ((request.small_width + request.medium_width + 1) / 2)
+      <= left_over
+      <= mediums * ((request.medium_width + request.large_width) / 2)
+}
+
+pub spec fn keeps_large_width_if_it_can(
+  request: Request,
+  pattern: Pattern,
+  mediums: UpToTwo,
+) -> Bool {
+  every larges: Count {
+    if leaves_room_for(request, larges, mediums) { pattern.large_width == request.large_width }
+  }
+}
+
 pub fn best_pattern(request: Request) -> Pattern {
   claim if has_enough_items(request) {
     fits(request, result)
@@ -53,6 +80,8 @@ pub fn best_pattern(request: Request) -> Pattern {
       and result.large_width == request.large_width
       and result.gap == request.gap
   }
+
+  claim every mediums in 0..=2 { keeps_large_width_if_it_can(request, result, mediums) }
 
   if not has_enough_items(request) {
     return without_mediums(request, 0, request.item_count, request.large_width)
@@ -64,15 +93,39 @@ pub fn best_pattern(request: Request) -> Pattern {
   var best = without_mediums(request, wanted, 1, room(request, wanted, 1))
 
   for slivers in 0..=wanted {
-    for mediums in 0..=2 {
+    for mediums in 0..3 {
+      invariant every done in 0..mediums {
+        slivers < wanted or keeps_large_width_if_it_can(request, best, done)
+      }
+
       // Slivers can only be left out if no item is hidden.
       most = request.item_count - slivers
       fitting = if slivers == wanted { slots_that_fit(request, slivers, mediums) } else { most }
 
+      prove every larges: Count {
+        if slivers == wanted and leaves_room_for(request, larges, mediums) {
+          fitting <= larges + mediums <= fitting + 1
+        }
+      } by {
+        room_is_only_left_near_the_fit(request, larges, mediums)
+      }
+
       // If an even share comes out exactly, one more slot may give the same large width along with
       // medium slots, which wins a tie.
       most_added = if mediums == 0 { 2 } else { 1 }
-      for added in 0..=most_added {
+      for added in 0..most_added + 1 {
+        invariant every done in 0..mediums {
+          slivers < wanted or keeps_large_width_if_it_can(request, best, done)
+        }
+
+        invariant every larges: Count {
+          if slivers == wanted and leaves_room_for(request, larges, mediums) {
+            best.large_width == request.large_width
+              or fitting + added <= larges + mediums <= fitting + 1
+          }
+        }
+
+        proof candidate_keeps_large_width(request, min(fitting + added, most), mediums)
         pattern = candidate(request, slivers, min(fitting + added, most), mediums) else continue
         if misfit(request, pattern) < misfit(request, best) { best = pattern }
       }
@@ -204,5 +257,38 @@ fn without_mediums(
     small_count: slivers,
     small_width,
     gap: request.gap,
+  }
+}
+
+proof fn room_is_only_left_near_the_fit(request: Request, larges: Count, mediums: UpToTwo) {
+  spec fitting = slots_that_fit(request, wanted_slivers(request), mediums)
+  claim if leaves_room_for(request, larges, mediums) { fitting <= larges + mediums <= fitting + 1 }
+}
+
+proof fn candidate_keeps_large_width(request: Request, slots: Int, mediums: UpToTwo) {
+  claim if mediums < slots <= request.item_count
+      and leaves_room_for(request, slots - mediums, mediums) {
+    candidate(request, wanted_slivers(request), slots, mediums) is some(pattern)
+      and pattern.large_width == request.large_width
+  }
+
+  if mediums < slots <= request.item_count and leaves_room_for(request, slots - mediums, mediums) {
+    slivers = wanted_slivers(request)
+    larges = slots - mediums
+    shared = room(request, slivers, slots)
+    left_over = shared - larges * request.large_width
+    prove mediums * ((request.small_width + request.medium_width + 1) / 2)
+      <= left_over
+      <= mediums * ((request.medium_width + request.large_width) / 2)
+    prove request.large_width <= shared <= request.container_width
+    prove with_mediums(request, slivers, larges, request.large_width, mediums) is some(pattern)
+      and pattern.large_width == request.large_width
+    if mediums == 0 {
+      division_is_unique(shared, slots, request.large_width, 0)
+      prove shared.ceil_div(slots) == request.large_width
+    } else {
+      prove (request.small_width + request.medium_width).ceil_div(2)
+        == (request.small_width + request.medium_width + 1) / 2
+    }
   }
 }
