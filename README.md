@@ -89,3 +89,4 @@ These hold for all valid options and every offset. The claims are in carousel.st
 
 ## What's only tested
 - That the best pattern is chosen. Its large width and the tie-breaks are compared with a search of every pattern that NOTES.md allows, in small containers.
+- The example above. test/readme.sh runs it in a new project, and compares its output with what's shown here.
