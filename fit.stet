@@ -94,10 +94,6 @@ pub fn best_pattern(request: Request) -> Pattern {
 
   for slivers in 0..=wanted {
     for mediums in 0..3 {
-      invariant every done in 0..mediums {
-        slivers < wanted or keeps_large_width_if_it_can(request, best, done)
-      }
-
       // Slivers can only be left out if no item is hidden.
       most = request.item_count - slivers
       fitting = if slivers == wanted { slots_that_fit(request, slivers, mediums) } else { most }
@@ -260,6 +256,8 @@ fn without_mediums(
   }
 }
 
+// Medium slots give way by less than a large slot in all, so only two counts of slots can be
+// filled.
 proof fn room_is_only_left_near_the_fit(request: Request, larges: Count, mediums: UpToTwo) {
   spec fitting = slots_that_fit(request, wanted_slivers(request), mediums)
   claim if leaves_room_for(request, larges, mediums) { fitting <= larges + mediums <= fitting + 1 }
@@ -272,6 +270,8 @@ proof fn candidate_keeps_large_width(request: Request, slots: Int, mediums: UpTo
       and pattern.large_width == request.large_width
   }
 
+  // What's left over is in the medium slots' range, so there's no excess for the large ones to
+  // take.
   if mediums < slots <= request.item_count and leaves_room_for(request, slots - mediums, mediums) {
     slivers = wanted_slivers(request)
     larges = slots - mediums
@@ -280,15 +280,8 @@ proof fn candidate_keeps_large_width(request: Request, slots: Int, mediums: UpTo
     prove mediums * ((request.small_width + request.medium_width + 1) / 2)
       <= left_over
       <= mediums * ((request.medium_width + request.large_width) / 2)
-    prove request.large_width <= shared <= request.container_width
     prove with_mediums(request, slivers, larges, request.large_width, mediums) is some(pattern)
       and pattern.large_width == request.large_width
-    if mediums == 0 {
-      division_is_unique(shared, slots, request.large_width, 0)
-      prove shared.ceil_div(slots) == request.large_width
-    } else {
-      prove (request.small_width + request.medium_width).ceil_div(2)
-        == (request.small_width + request.medium_width + 1) / 2
-    }
+    if mediums == 0 { division_is_unique(shared, slots, request.large_width, 0) }
   }
 }

@@ -206,7 +206,6 @@ proof fn large_slots_show_whole_items(carousel: Carousel, index: Count, stop: Co
   claim carousel.item(index, offset) is some(item)
     and item.mask.width == carousel.pattern.large_width
 
-  index_splits(stop, 0, carousel.step())
   only_whole_items_show_at_rest(carousel, index, offset)
   slots.slot_has_its_width(
     carousel.pattern,

@@ -61,6 +61,8 @@ pub proof fn items_slide_in_and_out_as_slivers(carousel: Carousel, index: Count,
   next = min(stop + 1, carousel.last_stop())
   only_slivers_reach_the_edges(carousel, index, stop)
   only_slivers_reach_the_edges(carousel, index, next)
+
+  // And each of its sides stays between where it is at those two stops.
   edge_is_between_its_rests(carousel, index, offset)
   edge_is_between_its_rests(carousel, index + 1, offset)
 }
