@@ -67,13 +67,13 @@ demo/main.stet draws the strip at a series of offsets. Its arguments are the con
     tmp/demo 600 7 > tmp/strip.svg
 
 ## What's proved
-These hold for all valid options and every offset. The claims are in carousel.stet and proved.stet.
+These hold for all valid options and every offset. The claims are in carousel.stet and proved.stet, and use some terms that pattern.stet defines.
 - At every rest, the visible items' widths and gaps add up exactly to the container's width, and none is cut off. That needs enough items to span the container at the preferred large width. Fewer all keep that width, and don't scroll.
 - Every item, including the first and the last, has a rest where all of its content shows, and `rest_for` returns the nearest one, or the later of two that are as near.
 - The large width is at least the preferred medium width, or the container's if that's less. The one exception is where the slivers that there's room for leave less than that. Then one large slot takes all that's left, which is never under the least large width.
 - Slivers have the width that you asked for. A medium slot is strictly between that and the large width, and a sliver is narrower than a large slot.
 - The large slots keep the preferred width whenever that can fill the container, beside the slivers that there's room for and up to two medium slots that go no more than halfway to another size.
-- Either all the slots but the slivers are within a unit of each other, or there are one or two medium slots. Those go no more than halfway from the preferred medium width to another size, plus under one unit for each large slot between them. If no item is hidden, they may be wider.
+- Either all the slots but the slivers are within a unit of each other, or there are one or two medium slots. Those go no more than halfway from the preferred medium width to another size, or up to the preferred large width if no item is hidden. Together they may pass that by a remainder, which is less than the number of large slots.
 - Items never overlap, and neighbors are always exactly one gap apart.
 - Nothing jumps. An item's edges and its content never move farther than the scroll, or against it.
 - Between two rests, an item's edges move at a steady rate, to within a unit. In a pattern with two slivers, an item is a sliver whenever any of it is outside the container.
@@ -81,12 +81,16 @@ These hold for all valid options and every offset. The claims are in carousel.st
 - A mask stays inside its content, and is the same size as its visible rectangle, which stays inside the container.
 - `visible_items` has exactly the items in view, in order.
 - At rest, a sliver sits at each edge that has items hidden beyond it. That needs room for two slivers, as defined above. With room for one, it's only promised on the right.
-- At every rest, the large slots are together, with the medium ones beside them and the slivers outermost. Side slots cross the large ones only when the items on their side run out: first a sliver, then the medium slots, then the other sliver.
+- At every rest, the large slots are together, with the medium ones beside them and the slivers outermost. A pattern with two slivers usually has one at each edge, and half of its medium slots on the left, rounded down. Any other usually starts with the large slots. Slots only leave those places when the items on their side run out.
 - `nearest_rest` returns the nearest rest, and the later of two that are as near. `next_rest` and `previous_rest` return the first rest in their direction, or the end of the strip if there's none.
 - `rest_after_resize` returns a resting offset.
 - Between any two carousels with the same item count, `rest_after_resize` keeps the first large picture at `nearest_rest` as the first large one, or takes the last rest if too few follow it. Either way that picture is at full size. If the number of large slots, their width and the gap are unchanged, a resting offset stays the same.
 - Valid options are always accepted, others are refused, and no call panics or overflows. A list can still be too long for memory.
 
 ## What's only tested
-- That the best pattern is chosen. Its large width and the tie-breaks are compared with a search of every pattern that NOTES.md allows, in small containers.
+- That the large width is the nearest possible, where it can't be the preferred one, and the tie-breaks between patterns. Both are compared with a search of every pattern that NOTES.md allows, in containers up to 240 wide and with up to 14 items.
+- That `step()` is a large width and a gap. The proofs about rests take it as it is.
+- Where a resize leads if it also changes the item count. It's only proved to be some rest.
+- That calls take constant time. Nothing times them, but a test makes them with a billion items.
+- The wording of the errors, and the demo.
 - The example above. test/readme.sh runs it in a new project, and compares its output with what's shown here.
