@@ -73,7 +73,7 @@ These hold for all valid options and every offset. The claims are in carousel.st
 - The large width is at least the preferred medium width, or the container's if that's less. The one exception is where the slivers that there's room for leave less than that. Then one large slot takes all that's left, which is never under the least large width.
 - Slivers have the width that you asked for. A medium slot is strictly between that and the large width, and a sliver is narrower than a large slot.
 - The large slots keep the preferred width whenever that can fill the container, beside the slivers that there's room for and up to two medium slots that go no more than halfway to another size.
-- Either all the slots but the slivers are within a unit of each other, or there are one or two medium slots. Those go no more than halfway from the preferred medium width to another size, or up to the preferred large width if no item is hidden. Together they may pass that by a remainder, which is less than the number of large slots.
+- Either all the slots but the slivers are within a unit of each other, or there are one or two medium slots. Those go no more than halfway from the preferred medium width to another size, or up to the preferred large width if every item has a large or medium slot. Together they may pass that by a remainder, which is less than the number of large slots.
 - Items never overlap, and neighbors are always exactly one gap apart.
 - Nothing jumps. An item's edges and its content never move farther than the scroll, or against it.
 - Between two rests, an item's edges move at a steady rate, to within a unit. In a pattern with two slivers, an item is a sliver whenever any of it is outside the container.

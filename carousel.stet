@@ -95,15 +95,15 @@ pub fn Carousel.new(options: Options) -> Carousel fails InvalidOptions {
     result.pattern.small_width == options.small_width
   }
 
-  // One or two medium slots go about halfway to another size, or up to the large one if no item is
-  // hidden. Otherwise all the slots but the slivers share the room evenly.
+  // One or two medium slots go about halfway to another size, or up to the large one if every item
+  // is large or medium. Otherwise all the slots but the slivers share the room evenly.
   spec narrowest = medium - (medium - options.small_width) / 2
   spec widest = medium + (options.large_width - medium) / 2
   claim if succeeds and not result.pattern.is_even_share() {
     result.pattern.medium_count <= 2
       and result.pattern.mediums_are_about(
         narrowest,
-        if result.pattern.slot_count() == options.item_count {
+        if result.pattern.large_count + result.pattern.medium_count == options.item_count {
           options.large_width - 1
         } else {
           widest

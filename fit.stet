@@ -37,7 +37,7 @@ spec fn mediums_give_way_by_half(request: Request, pattern: Pattern) -> Bool {
     or (pattern.medium_count <= 2
       and pattern.mediums_are_about(
         (request.small_width + request.medium_width + 1) / 2,
-        if pattern.slot_count() == request.item_count {
+        if pattern.large_count + pattern.medium_count == request.item_count {
           request.large_width - 1
         } else {
           (request.medium_width + request.large_width) / 2

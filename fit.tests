@@ -37,6 +37,22 @@ test "one medium slot takes up a slight overflow, so resizing doesn't change the
     == [200, 200, 200, 200, container_width - 832]
 }
 
+test "beside a sliver, a medium slot stops at halfway even if no item is hidden" {
+  options = Options {
+    ..phone,
+    item_count: 3,
+    container_width: 55,
+    large_width: 25,
+    medium_width: 20,
+    small_width: 3,
+    gap: 2,
+  }
+
+  // A row of 25, 23 and 3 would have a nearer medium width, but 23 is past halfway.
+  expect widths(options) == [25, 13, 13]
+  expect_the_best_choice(options)
+}
+
 test "the container is filled even when the sizes are too close for medium slots to give way" {
   options = Options { ..phone, item_count: 30, large_width: 42, gap: 0, container_width: 303 }
   expect widths(options) == [45, 45, 45, 45, 43, 40, 40]
@@ -141,7 +157,7 @@ test "the pattern is an allowed one, and a search finds none better" (sample: Sa
 // Rounding matters most when the sizes are close, and few drawn samples meet such a case.
 test "a search finds no better pattern in any small container" {
   small_width = each(1, 5)
-  medium_width = small_width + each(1, 2, 5)
+  medium_width = small_width + each(1, 2, 5, 17)
   large_width = medium_width + each(1, 2, 4, 7)
   options = Options {
     ..phone,

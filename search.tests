@@ -60,7 +60,8 @@ fn is_allowed(options: Options, choice: Choice) -> Bool {
 
   // One or two give way by half, and by what can't be divided among the large slots.
   narrowest = medium - (medium - options.small_width) / 2
-  widest = if shows_every_item {
+  only_just_overflows = shows_every_item and choice.slivers == 0
+  widest = if only_just_overflows {
     options.large_width - 1
   } else {
     medium + (options.large_width - medium) / 2
