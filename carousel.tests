@@ -284,3 +284,19 @@ test "at every rest, an edge that hides pictures has a sliver if there's room" {
     }
   }
 }
+
+// For each press of "next", how far the picture after the first large one moves.
+fn moves(carousel: Carousel) -> List<Int> {
+  rests = carousel.resting_offsets()
+  List.filled_by(rests.size - 1, n => {
+    frames(carousel, rests[n])[n + 1].x - frames(carousel, rests[n + 1])[n + 1].x
+  })
+}
+
+const thumbnails = Options { ..phone, item_count: 20, large_width: 120, small_width: 56 }
+
+test "a row that's a few units short of all large slots doesn't stall near its ends" {
+  carousel = Carousel(Options { ..thumbnails, container_width: 1264 })
+  expect moves(carousel) == [64] + List.filled(9, 128) + [8, 64]
+  expect widths_in_view(carousel, 0) == List.filled(8, 120) + [112, 56, 56]
+}
