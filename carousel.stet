@@ -54,6 +54,7 @@ pub type Carousel {
 }
   claim @pattern.slot_count() <= @item_count
   claim @pattern.has_distinct_sizes()
+  claim @pattern.has_few_mediums()
 
   // Either the slots fill the container, or every item is large and there's room to spare.
   claim (@pattern.width() == @container_width and @pattern.large_count >= 1)

@@ -300,3 +300,16 @@ test "a row that's a few units short of all large slots doesn't stall near its e
   expect moves(carousel) == [64] + List.filled(9, 128) + [8, 64]
   expect widths_in_view(carousel, 0) == List.filled(8, 120) + [112, 56, 56]
 }
+
+test "in any container, at most two presses of next move the strip by little" {
+  (large_width, medium_width, small_width): (Int, Int?, Int) =
+    each((120, none, 56), (186, none, 56), (200, 180, 40), (200, none, 40))
+  options = Options { ..phone, item_count: each(5, 20), large_width, medium_width, small_width }
+
+  for container_width in 240..=1920 {
+    carousel = Carousel(Options { ..options, container_width })
+    distances = moves(carousel)
+    expect distances.count(distance => distance < carousel.pattern.large_width - small_width) <= 2
+    expect distances.count(distance => distance <= 1) <= 1
+  }
+}

@@ -19,6 +19,28 @@ proof fn travel_is_at_most_a_step(carousel: Carousel, index: Count, stop: Count)
   }
 }
 
+// Either every item moves up a slot, or one side slot takes the place of the first large one.
+proof fn a_step_moves_by_the_slot_that_crosses(carousel: Carousel, stop: Count) {
+  require stop < carousel.last_stop()
+
+  spec pattern = carousel.pattern
+  spec shift = carousel.shift(stop)
+  spec mediums_crossed = shift - min(pattern.small_count, 1)
+  claim carousel.move_after(stop)
+    == if carousel.shift(stop + 1) == shift {
+      carousel.step()
+    } else if mediums_crossed == 0 and pattern.medium_count > 0 {
+      pattern.large_width - pattern.medium_width - pattern.medium_extra
+    } else if 0 < mediums_crossed < pattern.medium_count {
+      pattern.large_width - pattern.medium_width
+    } else {
+      pattern.large_width - pattern.small_width
+    }
+
+  index_splits(stop, 0, carousel.step())
+  index_splits(stop + 1, 0, carousel.step())
+}
+
 // Rounding two edges can't take the width between them outside the range of its resting widths.
 proof fn width_is_between_the_sizes(carousel: Carousel, index: Count, offset: Int) {
   require index < carousel.item_count

@@ -50,6 +50,15 @@ pub spec fn Pattern.has_distinct_sizes(self) -> Bool {
       or @small_width < @medium_width <= @medium_width + @medium_extra < @large_width)
 }
 
+// Each medium slot has a rest where it crosses the large ones, and the strip only moves by the
+// difference in their widths. So there are at most two, and at most one that's just a unit short,
+// unless the sizes are too close for one slot to give way for all the others.
+pub spec fn Pattern.has_few_mediums(self) -> Bool {
+  @medium_count <= 1
+    or (@medium_count == 2 and @medium_width < @large_width - 1)
+    or @large_width - @small_width <= @medium_count
+}
+
 // Whether any medium slots are only a unit short of the large ones.
 pub spec fn Pattern.is_even_share(self) -> Bool {
   @medium_count == 0 or (@medium_width == @large_width - 1 and @medium_extra == 0)

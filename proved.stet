@@ -48,6 +48,32 @@ pub proof fn items_move_steadily(carousel: Carousel, index: Count, rest: Int, pa
   edge_moves_steadily(carousel, index + 1, rest / step, past)
 }
 
+// How far the item after the first large one moves, from the nth rest to the next.
+spec fn Carousel.move_after(self, n: Count) -> Int {
+  if @frame(n + 1, n * @step()) is some(a) and @frame(n + 1, (n + 1) * @step()) is some(b) {
+    a.x - b.x
+  } else {
+    0
+  }
+}
+
+// Of the steps from one rest to the next, at most two move the strip by less than the difference
+// between a large slot and a sliver, and at most one by just a unit.
+pub proof fn the_strip_does_not_stall(carousel: Carousel, a: Count, b: Count, c: Count) {
+  spec difference = carousel.pattern.large_width - carousel.pattern.small_width
+
+  require difference >= carousel.pattern.slot_count()
+  require a < b <= c, c * carousel.step() < carousel.max_offset()
+
+  spec farthest = max(carousel.move_after(a), carousel.move_after(b))
+  claim farthest > 1
+  claim if b < c { max(farthest, carousel.move_after(c)) >= difference }
+
+  a_step_moves_by_the_slot_that_crosses(carousel, a)
+  a_step_moves_by_the_slot_that_crosses(carousel, b)
+  a_step_moves_by_the_slot_that_crosses(carousel, c)
+}
+
 // With a sliver for each edge, an item is a sliver whenever any of it is outside the container.
 pub proof fn items_slide_in_and_out_as_slivers(carousel: Carousel, index: Count, offset: Int) {
   require index < carousel.item_count, carousel.pattern.small_count == 2
