@@ -15,12 +15,14 @@
 5. A picture is cropped and never stretched, and its mask never reaches outside it.
 6. When items are hidden beyond an edge, a sliver rests at that edge, if my container has room for two. With room for one, that holds on the right. It has room if the slivers and their gaps leave at least the least large width, which is the smaller of the preferred medium width and three times the sum of a sliver's width and a gap.
 7. A resize leaves the picture that I was at resting at full size. One that changes neither the number of large slots nor their width leaves a resting strip at the same offset.
+8. The strip doesn't stall. Of all the steps from one rest to the next, at most two move it by less than the difference between a large slot and a sliver, and at most one by just a unit. That needs the difference to be at least a unit for each slot.
 
 ## Other rules
 - Of the patterns that have the slivers that rule 6 asks for, the one whose large width is nearest to the preferred one wins. Ties go to one that has a medium slot, and then to the nearest medium width. Of two medium slots that are a unit apart, the narrower counts.
 - Slivers keep their width. One or two medium slots give way first, by about half the distance to the next size, and the large slots make up the rest. Those all have one width, so the medium slots may go past halfway by what can't be divided, which is under one unit for each large slot. They never reach another size.
 - If the items only just overflow the container, so that each has a large or medium slot, a medium slot may be as little as one unit narrower than the large ones.
-- If it gives a nearer large width, all the slots but the slivers share the room evenly. Those that come out a unit short count as medium, so there can be more than two.
+- If it gives a nearer large width, all the slots but the slivers share the room evenly. Those that come out a unit short count as medium.
+- If the pattern that wins has several slots that are a unit short, one medium slot gives way for them all, and the others are large. They're only left as they are if that one would be no wider than a sliver, and then there can be more than two medium slots.
 - Slivers may be left out when every item has a slot.
 - A hidden item rests at a sliver's width, and slides in or out at that width. At an edge that has no sliver, it grows from that width as it slides in, and shrinks to it as it slides out.
 - Rests are evenly spaced, so near the ends, where the pattern shifts, items move more slowly than the scroll.

@@ -73,9 +73,10 @@ These hold for all valid options and every offset. The claims are in carousel.st
 - The large width is at least the preferred medium width, or the container's if that's less. The one exception is where the slivers that there's room for leave less than that. Then one large slot takes all that's left, which is never under the least large width.
 - Slivers have the width that you asked for. A medium slot is strictly between that and the large width, and a sliver is narrower than a large slot.
 - The large slots keep the preferred width whenever that can fill the container, beside the slivers that there's room for and up to two medium slots that go no more than halfway to another size.
-- Either all the slots but the slivers are within a unit of each other, or there are one or two medium slots. Those go no more than halfway from the preferred medium width to another size, or up to the preferred large width if every item has a large or medium slot. Together they may pass that by a remainder, which is less than the number of large slots.
+- Either the large width is an even share of the room beside the slivers, rounded up, or there are one or two medium slots. Those go no more than halfway from the preferred medium width to another size, or up to the preferred large width if every item has a large or medium slot. Together they may pass that by a remainder, which is less than the number of large slots.
 - Items never overlap, and neighbors are always exactly one gap apart.
 - Nothing jumps. An item's edges and its content never move farther than the scroll, or against it.
+- The strip doesn't stall. Of all the steps from one rest to the next, at most two move it by less than the difference between a large slot and a sliver, and at most one by just a unit. That needs the difference to be at least a unit for each slot.
 - Between two rests, an item's edges move at a steady rate, to within a unit. In a pattern with two slivers, an item is a sliver whenever any of it is outside the container.
 - Content is centered on its frame, and an odd unit is cropped from the right.
 - A mask stays inside its content, and is the same size as its visible rectangle, which stays inside the container.

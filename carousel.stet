@@ -97,7 +97,7 @@ pub fn Carousel.new(options: Options) -> Carousel fails InvalidOptions {
   }
 
   // One or two medium slots go about halfway to another size, or up to the large one if every item
-  // is large or medium. Otherwise all the slots but the slivers share the room evenly.
+  // is large or medium. Otherwise the large width is an even share of the room, rounded up.
   spec narrowest = medium - (medium - options.small_width) / 2
   spec widest = medium + (options.large_width - medium) / 2
   claim if succeeds and not result.pattern.is_even_share() {

@@ -74,7 +74,7 @@ pub spec fn keeps_large_width_if_it_can(
 
 pub fn best_pattern(request: Request) -> Pattern {
   claim if has_enough_items(request) {
-    fits(request, result)
+    fits(request, result) and result.has_few_mediums()
   } else {
     result.slot_count() == result.large_count == request.item_count
       and result.large_width == request.large_width
@@ -128,7 +128,21 @@ pub fn best_pattern(request: Request) -> Pattern {
     }
   }
 
-  best
+  with_shortfall_in_one_slot(request, best)
+}
+
+// Slots that are a unit short would each have a rest where nothing seems to move. So one of them
+// gives way for all, unless that would make it a sliver.
+fn with_shortfall_in_one_slot(request: Request, pattern: Pattern) -> Pattern {
+  proved require fits(request, pattern)
+  claim fits(request, result) and result.has_few_mediums()
+  claim result.large_width == pattern.large_width
+
+  short = if pattern.medium_width == pattern.large_width - 1 { pattern.medium_count } else { 0 }
+  medium_width = pattern.large_width - short
+  if short < 2 or medium_width <= request.small_width { return pattern }
+
+  Pattern { ..pattern, large_count: pattern.large_count + short - 1, medium_count: 1, medium_width }
 }
 
 // Lower is better. The large width matters most, then having a medium slot, and then its width.
@@ -182,9 +196,8 @@ fn candidate(request: Request, slivers: UpToTwo, slots: Int, mediums: UpToTwo) -
   }
 
   // A medium slot gives way as far as halfway to either of the other sizes. But if the items only
-  // just overflow the container, it takes up even a small difference. Spreading that over all the
-  // slots would leave several of them a unit short, with a rest for each where nothing seems to
-  // move.
+  // just overflow the container, it takes up even a small difference, so that the large slots keep
+  // their width.
   narrowest = (request.small_width + request.medium_width).ceil_div(2)
   widest = if slots == request.item_count {
     request.large_width - 1

@@ -60,6 +60,13 @@ test "the container is filled even when the sizes are too close for medium slots
   expect widths(Options { ..options, container_width: 333 }) == [43, 42, 42, 42, 42, 42, 40, 40]
 }
 
+test "one slot gives way for all those that are a unit short, unless it would be a sliver" {
+  options = Options { ..phone, item_count: 30, large_width: 44, medium_width: 43, gap: 0 }
+  expect widths(Options { ..options, container_width: 298 }) == [44, 44, 44, 44, 42, 40, 40]
+  expect widths(Options { ..options, container_width: 297 }) == [44, 44, 44, 44, 41, 40, 40]
+  expect widths(Options { ..options, container_width: 296 }) == [44, 43, 43, 43, 43, 40, 40]
+}
+
 test "the large slots shrink by a unit, where a medium one would otherwise be a sliver" {
   options = Options {
     ..phone,
@@ -146,8 +153,9 @@ fn expect_the_best_choice(options: Options) {
   }
 
   choices = search.choices(options)
-  expect choices.has(chosen)
-  expect choices.filter(choice => search.rank(options, choice) < search.rank(options, chosen)) == []
+  best_rank = choices.map(choice => search.rank(options, choice)).min()
+  winners = choices.filter(choice => search.rank(options, choice) == best_rank)
+  expect winners.map(winner => search.as_shown(options, winner)).has(chosen)
 }
 
 test "the pattern is an allowed one, and a search finds none better" (sample: Sample) {

@@ -218,6 +218,7 @@ proof fn only_slivers_reach_the_edges(carousel: Carousel, index: Count, stop: Co
   }
 
   slots.slots_are_in_order(pattern, shift, slot)
+  if 0 <= slot < pattern.slot_count() { slots.slots_lie_within_the_row(pattern, shift, slot) }
 }
 
 proof fn large_slots_show_whole_items(carousel: Carousel, index: Count, stop: Count) {

@@ -59,9 +59,12 @@ pub spec fn Pattern.has_few_mediums(self) -> Bool {
     or @large_width - @small_width <= @medium_count
 }
 
-// Whether any medium slots are only a unit short of the large ones.
+// Whether the large width is an even share of the room, rounded up. The medium slots make up for
+// the rounding, either by a unit each or in one slot, by at most a unit for each large one.
 pub spec fn Pattern.is_even_share(self) -> Bool {
-  @medium_count == 0 or (@medium_width == @large_width - 1 and @medium_extra == 0)
+  short_by = @large_width - @medium_width
+  @medium_count == 0
+    or (@medium_extra == 0 and (short_by == 1 or (@medium_count == 1 and short_by <= @large_count)))
 }
 
 // Whether the medium slots are within a range, apart from what can't be divided among the large
@@ -138,6 +141,12 @@ internal proof fn slots_are_in_order(pattern: Pattern, shift: Count, slot: Int) 
   require -limit <= slot < limit, shift <= pattern.side_count()
   claim pattern.edge(shift, slot + 1) - pattern.edge(shift, slot) - pattern.gap
     == pattern.slot_width(shift, slot)
+}
+
+internal proof fn slots_lie_within_the_row(pattern: Pattern, shift: Count, slot: Count) {
+  require slot < pattern.slot_count() <= limit, shift <= pattern.side_count()
+  claim pattern.edge(shift, slot) >= 0
+  claim pattern.edge(shift, slot + 1) - pattern.gap <= pattern.width()
 }
 
 internal proof fn shifting_moves_edges_left(pattern: Pattern, shift: Count, slot: Int) {

@@ -73,6 +73,21 @@ fn is_allowed(options: Options, choice: Choice) -> Bool {
       < widths.size * widest + choice.larges
 }
 
+// What a choice becomes once it has won. Slots that are a unit short are made large from the left,
+// and the last one pays for that, if it can and still be wider than a sliver.
+pub fn as_shown(options: Options, choice: Choice) -> Choice {
+  if not choice.medium_widths.all(width => width == choice.large_width - 1) { return choice }
+
+  var shown = choice
+  while shown.medium_widths.size > 1 {
+    shown.larges += 1
+    _ = shown.medium_widths.remove(0)
+    shown.medium_widths[shown.medium_widths.size - 1] -= 1
+  }
+
+  if shown.medium_widths.all(width => width > options.small_width) { shown } else { choice }
+}
+
 // The lowest rank wins.
 pub fn rank(options: Options, choice: Choice) -> (Int, Int, Int) {
   large_error = (choice.large_width - options.large_width).abs()
