@@ -76,6 +76,7 @@ These hold for all valid options and every offset. The claims are in carousel.st
 - Either the large width is an even share of the room beside the slivers, rounded up, or there are one or two medium slots. Those go no more than halfway from the preferred medium width to another size, or up to the preferred large width if every item has a large or medium slot. Together they may pass that by a remainder, which is less than the number of large slots.
 - Items never overlap, and neighbors are always exactly one gap apart.
 - Nothing jumps. An item's edges and its content never move farther than the scroll, or against it.
+- Rests are a large width and a gap apart, and every step from one to the next moves the strip. Away from the ends, the picture that becomes the first large one moves exactly as far as the scroll.
 - The strip doesn't stall. Of all the steps from one rest to the next, at most two move it by less than the difference between a large slot and a sliver, and at most one by just a unit. That needs the difference to be at least a unit for each slot.
 - Between two rests, an item's edges move at a steady rate, to within a unit. In a pattern with two slivers, an item is a sliver whenever any of it is outside the container.
 - Content is centered on its frame, and an odd unit is cropped from the right.
@@ -90,7 +91,6 @@ These hold for all valid options and every offset. The claims are in carousel.st
 
 ## What's only tested
 - That the large width is the nearest possible, where it can't be the preferred one, and the tie-breaks between patterns. Both are compared with a search of every pattern that NOTES.md allows, in containers up to 240 wide and with up to 14 items.
-- That `step()` is a large width and a gap. The proofs about rests take it as it is.
 - Where a resize leads if it also changes the item count. It's only proved to be some rest.
 - That calls take constant time. Nothing times them, but a test makes them with a billion items.
 - The wording of the errors, and the demo.

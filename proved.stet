@@ -57,6 +57,19 @@ spec fn Carousel.move_after(self, n: Count) -> Int {
   }
 }
 
+// Every step moves the strip. Away from the ends, a large item moves exactly as far as the scroll.
+pub proof fn large_items_keep_up_with_the_scroll(carousel: Carousel, n: Count) {
+  require n * carousel.step() < carousel.max_offset()
+
+  spec pattern = carousel.pattern
+  claim carousel.move_after(n) >= 1
+  claim if pattern.side_count() <= n < carousel.item_count - pattern.slot_count() {
+    carousel.move_after(n) == carousel.step() == pattern.large_width + pattern.gap
+  }
+
+  a_step_moves_by_the_slot_that_crosses(carousel, n)
+}
+
 // Of the steps from one rest to the next, at most two move the strip by less than the difference
 // between a large slot and a sliver, and at most one by just a unit.
 pub proof fn the_strip_does_not_stall(carousel: Carousel, a: Count, b: Count, c: Count) {
