@@ -5,7 +5,7 @@
 - **What unit are sizes in?** Whole numbers, in a unit that the caller chooses, since floats can't add up exactly. So "continuously" means that one unit of scrolling moves nothing by more than one unit.
 - **Which edge gets the hint?** Both, whenever items are hidden beyond them and there's room for two slivers (rule 6).
 - **Should an item shrink to a sliver before it slides out, at an edge that has none?** Today it does both at once. That only shows in a container with no room for two slivers.
-- **What if a resize changes the gap or the item count too?** The place is still kept by the picture's index, and the strip takes its last rest if that picture is gone. Rests are a large width and a gap apart, so a new gap moves the offset even if the large slots are the same. Rule 7 is for the same pictures, and its second sentence for the same gap.
+- **What if a resize changes the gap or the item count too?** The place is still kept by the picture's index, and the strip takes its last rest if that picture is gone. Rests are a large width and a gap apart, so a new gap moves the offset even if the large slots are the same. Rule 7 is for a picture that's still there, and its second sentence for the same item count and gap.
 
 ## Rules that must always hold
 1. Wherever the carousel rests, the items and gaps fill my container exactly, if I have enough items.

@@ -86,12 +86,11 @@ These hold for all valid options and every offset. The claims are in carousel.st
 - At every rest, the large slots are together, with the medium ones beside them and the slivers outermost. A pattern with two slivers usually has one at each edge, and half of its medium slots on the left, rounded down. Any other usually starts with the large slots. Slots only leave those places when the items on their side run out.
 - `nearest_rest` returns the nearest rest, and the later of two that are as near. `next_rest` and `previous_rest` return the first rest in their direction, or the end of the strip if there's none.
 - `rest_after_resize` returns a resting offset.
-- Between any two carousels with the same item count, `rest_after_resize` keeps the first large picture at `nearest_rest` as the first large one, or takes the last rest if too few follow it. Either way that picture is at full size. If the number of large slots, their width and the gap are unchanged, a resting offset stays the same.
+- Between any two carousels, `rest_after_resize` keeps the first large picture at `nearest_rest` as the first large one, or takes the last rest if too few follow it. Either way that picture is at full size, unless a smaller item count has removed it. If the item count, the number of large slots, their width and the gap are unchanged, a resting offset stays the same.
 - Valid options are always accepted, others are refused, and no call panics or overflows. A list can still be too long for memory.
 
 ## What's only tested
 - That the large width is the nearest possible, where it can't be the preferred one, and the tie-breaks between patterns. Both are compared with a search of every pattern that NOTES.md allows, in containers up to 240 wide and with up to 14 items.
-- Where a resize leads if it also changes the item count. It's only proved to be some rest.
 - That calls take constant time. Nothing times them, but a test makes them with a billion items.
 - The wording of the errors, and the demo.
 - The example above. test/readme.sh runs it in a new project, and compares its output with what's shown here.

@@ -202,8 +202,6 @@ spec fn Carousel.is_first_large(self, first: Int, offset: Int) -> Bool {
 }
 
 pub proof fn resizing_keeps_the_place(strip: Carousel, resized: Carousel, offset: Int) {
-  require strip.item_count == resized.item_count
-
   spec place = strip.nearest_rest(offset) / strip.step()
   spec rest = resized.rest_after_resize(strip, offset)
   claim strip.is_first_large(place, strip.nearest_rest(offset))
@@ -213,8 +211,9 @@ pub proof fn resizing_keeps_the_place(strip: Carousel, resized: Carousel, offset
     rest == resized.max_offset()
   }
 
-  // Even at the last rest, the item that the user was at is at full size.
-  claim if strip.item_count > 0 { resized.shows_in_full(place, rest) }
+  // Even at the last rest, the item that the user was at is at full size, unless it's gone.
+  claim if strip.item_count > 0 { place < strip.item_count }
+  claim if place < resized.item_count { resized.shows_in_full(place, rest) }
 
   stop = strip.nearest_stop(offset)
   index_splits(stop, 0, strip.step())
