@@ -90,7 +90,7 @@ These hold for all valid options and every offset. The claims are in carousel.st
 - Valid options are always accepted, others are refused, and no call panics or overflows. A list can still be too long for memory.
 
 ## What's only tested
-- That the large width is the nearest possible, where it can't be the preferred one, and the tie-breaks between patterns. Both are compared with a search of every pattern that NOTES.md allows, in containers up to 240 wide and with up to 14 items.
+- That the large width is the nearest possible, where it can't be the preferred one, and the tie-breaks between patterns. Both are compared with a search of every pattern that NOTES.md allows, in drawn containers up to 240 wide and at some real sizes up to 1920.
 - That calls take constant time. Nothing times them, but a test makes them with a billion items.
 - The wording of the errors, and the demo.
 - The example above. test/readme.sh runs it in a new project, and compares its output with what's shown here.

@@ -180,3 +180,13 @@ test "a search finds no better pattern in any small container" {
     expect_the_best_choice(Options { ..options, container_width })
   }
 }
+
+test "a search finds no better pattern at the sizes of real screens" {
+  (large_width, medium_width, small_width): (Int, Int?, Int) =
+    each((120, none, 56), (200, 180, 40), (640, none, 40))
+  options = Options { ..phone, item_count: each(5, 20), large_width, medium_width, small_width }
+
+  for container_width in 240..=1920 by 41 {
+    expect_the_best_choice(Options { ..options, container_width })
+  }
+}
