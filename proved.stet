@@ -62,9 +62,10 @@ pub proof fn large_items_keep_up_with_the_scroll(carousel: Carousel, n: Count) {
   require n * carousel.step() < carousel.max_offset()
 
   spec pattern = carousel.pattern
+  claim carousel.step() == pattern.large_width + pattern.gap
   claim carousel.move_after(n) >= 1
   claim if pattern.side_count() <= n < carousel.item_count - pattern.slot_count() {
-    carousel.move_after(n) == carousel.step() == pattern.large_width + pattern.gap
+    carousel.move_after(n) == carousel.step()
   }
 
   a_step_moves_by_the_slot_that_crosses(carousel, n)
