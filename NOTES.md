@@ -1,11 +1,13 @@
 # Notes
 
 ## Open questions
+- **Should the large width give way, so that no step is tiny?** A medium slot can be nearly large, and then the step where it crosses the large ones barely moves the strip. With widths of 120 and 56, a gap of 8 and a container of 367, the row is 116, 115, 56, 56, and one press of "next" near the end moves it by 1. Today the nearest large width wins, and rule 8 only limits how many such steps there are. The alternative is to always stop a medium slot at halfway, which here gives 127, 104, 56, 56.
 - **How many items are "enough"?** Taken to be as many as would span the container at the preferred large width, with their gaps. Fewer keep that width, start at the left edge and don't scroll.
 - **What unit are sizes in?** Whole numbers, in a unit that the caller chooses, since floats can't add up exactly. So "continuously" means that one unit of scrolling moves nothing by more than one unit.
 - **Which edge gets the hint?** Both, whenever items are hidden beyond them and there's room for two slivers (rule 6).
 - **Should an item shrink to a sliver before it slides out, at an edge that has none?** Today it does both at once. That only shows in a container with no room for two slivers.
 - **What if a resize changes the gap or the item count too?** The place is still kept by the picture's index, and the strip takes its last rest if that picture is gone. Rests are a large width and a gap apart, so a new gap moves the offset even if the large slots are the same. Rule 7 is for a picture that's still there, and its second sentence for the same item count and gap.
+- **Should the two lists have a limit?** They have none, so `resting_offsets()` takes 8 bytes a rest, or 8 GB for a billion items. A caller with an endless strip has to use `step()` and `max_offset()` instead. The alternative is an iterator, which would change the call's type.
 
 ## Rules that must always hold
 1. Wherever the carousel rests, the items and gaps fill my container exactly, if I have enough items.
