@@ -217,7 +217,6 @@ proof fn only_slivers_reach_the_edges(carousel: Carousel, index: Count, stop: Co
     right - left == pattern.small_width
   }
 
-  slots.slots_are_in_order(pattern, shift, slot)
   if 0 <= slot < pattern.slot_count() { slots.slots_lie_within_the_row(pattern, shift, slot) }
 }
 
@@ -260,11 +259,8 @@ proof fn large_slots_start_at_the_stop(carousel: Carousel, stop: Count) {
   claim carousel.is_first_large(stop, offset)
 
   index_splits(stop, 0, carousel.step())
-  prove carousel.rests_at(offset)
   prove every index in stop..stop + carousel.pattern.large_count {
     carousel.shows_in_full(index, offset)
-  } by {
-    large_slots_show_whole_items(carousel, index, stop)
   }
 
   prove every index in 0..carousel.item_count {

@@ -83,6 +83,7 @@ pub proof fn the_strip_does_not_stall(carousel: Carousel, a: Count, b: Count, c:
   claim farthest > 1
   claim if b < c { max(farthest, carousel.move_after(c)) >= difference }
 
+  // Each short step is a different medium slot crossing, and a pattern has few of those.
   a_step_moves_by_the_slot_that_crosses(carousel, a)
   a_step_moves_by_the_slot_that_crosses(carousel, b)
   a_step_moves_by_the_slot_that_crosses(carousel, c)
