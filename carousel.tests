@@ -313,3 +313,9 @@ test "in any container, at most two presses of next move the strip by little" {
     expect distances.count(distance => distance <= 1) <= 1
   }
 }
+
+test "the press that brings the last picture out of its sliver moves the strip" {
+  carousel = Carousel(Options { ..thumbnails, container_width: 367 })
+  expect moves(carousel).last_items(3) == [135, 23, 71]
+  expect widths_in_view(carousel, 0) == [127, 104, 56, 56]
+}
