@@ -1,7 +1,6 @@
 # Notes
 
 ## Open questions
-- **Should the large width give way, so that no step is tiny?** A medium slot can be nearly large, and then the step where it crosses the large ones barely moves the strip. With widths of 120 and 56, a gap of 8 and a container of 367, the row is 116, 115, 56, 56, and one press of "next" near the end moves it by 1. Today the nearest large width wins, and rule 8 only limits how many such steps there are. The alternative is to always stop a medium slot at halfway, which here gives 127, 104, 56, 56.
 - **How many items are "enough"?** Taken to be as many as would span the container at the preferred large width, with their gaps. Fewer keep that width, start at the left edge and don't scroll.
 - **What unit are sizes in?** Whole numbers, in a unit that the caller chooses, since floats can't add up exactly. So "continuously" means that one unit of scrolling moves nothing by more than one unit.
 - **Which edge gets the hint?** Both, whenever items are hidden beyond them and there's room for two slivers (rule 6).
@@ -18,9 +17,11 @@
 6. When items are hidden beyond an edge, a sliver rests at that edge, if my container has room for two. With room for one, that holds on the right. It has room if the slivers and their gaps leave at least the least large width, which is the smaller of the preferred medium width and three times the sum of a sliver's width and a gap.
 7. A resize leaves the picture that I was at resting at full size. One that changes neither the number of large slots nor their width leaves a resting strip at the same offset.
 8. The strip doesn't stall. Of all the steps from one rest to the next, at most two move it by less than the difference between a large slot and a sliver, and at most one by just a unit. That needs the difference to be at least a unit for each slot.
+9. A press of "next" never looks dead. Every step from one rest to the next moves the strip by at least the least step, which README.md defines. That's unless every item has a large or medium slot, or there are more slots than the difference between a large slot and a sliver.
 
 ## Other rules
-- Of the patterns that have the slivers that rule 6 asks for, the one whose large width is nearest to the preferred one wins. Ties go to one that has a medium slot, and then to the nearest medium width. Of two medium slots that are a unit apart, the narrower counts.
+- Outside rule 9's two exemptions, a pattern isn't allowed if a medium slot is narrower than the large ones by less than the least step. It's judged as it would be shown, after one slot has given way for several that are a unit short.
+- Of the allowed patterns that have the slivers that rule 6 asks for, the one whose large width is nearest to the preferred one wins. Ties go to one that has a medium slot, and then to the nearest medium width. Of two medium slots that are a unit apart, the narrower counts.
 - Slivers keep their width. One or two medium slots give way first, by about half the distance to the next size, and the large slots make up the rest. Those all have one width, so the medium slots may go past halfway by what can't be divided, which is under one unit for each large slot. They never reach another size.
 - If the items only just overflow the container, so that each has a large or medium slot, a medium slot may be as little as one unit narrower than the large ones.
 - If it gives a nearer large width, all the slots but the slivers share the room evenly. Those that come out a unit short count as medium.

@@ -143,6 +143,21 @@ pub fn Carousel.new(options: Options) -> Carousel fails InvalidOptions {
     }
   }
 
+  // No press of "next" looks dead: every step moves the strip by at least the least step. That's
+  // unless every item is large or medium, or the sizes are less than a unit apart for each slot.
+  claim if succeeds {
+    pattern = result.pattern
+    difference = pattern.large_width - options.small_width
+    least_step = min((options.large_width - medium) / 2, difference / 4)
+    every n in 0..options.item_count {
+      if n * result.step() < result.max_offset()
+          and pattern.large_count + pattern.medium_count < options.item_count
+          and pattern.slot_count() <= difference {
+        result.move_after(n) >= least_step
+      }
+    }
+  }
+
   request = options.checked()
   prove hints == fit.wanted_slivers(request)
   prove every larges in 1..=options.item_count {

@@ -319,3 +319,27 @@ test "the press that brings the last picture out of its sliver moves the strip" 
   expect moves(carousel).last_items(3) == [135, 23, 71]
   expect widths_in_view(carousel, 0) == [127, 104, 56, 56]
 }
+
+fn expect_no_tiny_step(options: Options) {
+  carousel = Carousel(options)
+  pattern = carousel.pattern
+  difference = pattern.large_width - options.small_width
+  if pattern.large_count + pattern.medium_count == options.item_count { return }
+  if pattern.slot_count() > difference { return }
+
+  medium_width = options.medium_width else ((options.small_width + options.large_width) / 2)
+  least_step = min((options.large_width - medium_width) / 2, difference / 4)
+  expect moves(carousel).all(distance => distance >= least_step)
+}
+
+test "every press of next moves the strip by at least the least step" (sample: Sample) {
+  expect_no_tiny_step(sample.options())
+}
+
+test "no press of next is under the least step, in any container from a phone to a desktop" {
+  (large_width, medium_width, small_width): (Int, Int?, Int) =
+    each((120, none, 56), (120, 110, 56), (186, none, 56), (200, none, 40))
+  options = Options { ..phone, item_count: each(5, 20), large_width, medium_width, small_width }
+
+  for container_width in 240..=1920 { expect_no_tiny_step(Options { ..options, container_width }) }
+}
