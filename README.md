@@ -58,6 +58,14 @@ An offset beyond an end is taken as that end. The two lists take time in proport
 
 A container has *room* for one sliver, or for two, if they and their gaps leave at least the *least large width*. That's the smaller of the preferred medium width and `3 * (small_width + gap)`. When items are hidden, the pattern has as many slivers as there's room for, up to two, and never more than one fewer than the items. If they leave less than the preferred medium width, one large slot takes all that's left. So with slivers of 40, a gap of 8 and a large width of 640, a container of 360 shows 40, 264, 40.
 
+Near an end, a medium slot crosses the large ones, and that step only moves the strip by the difference in their widths. So that a press of "next" never looks dead, a pattern isn't used if that would be under its *least step*. That's the smaller of these, each rounded down:
+- half the difference between the preferred large and medium widths;
+- a quarter of the difference between the pattern's own large width and a sliver.
+
+The large width gives way instead. With widths of 120 and 56 and a gap of 8, a container of 367 shows 127, 104, 56, 56, and not 116, 115, 56, 56. Two kinds of pattern are exempt, and may have shorter steps:
+- one in which every item has a large or medium slot, since the items only just overflow and there's nothing to miss;
+- one with more slots, counting slivers, than the difference between its large width and a sliver.
+
 After a resize, make a new Carousel, and keep the user's place with `offset = resized.rest_after_resize(strip, offset)`. The place is the first large picture at `strip.nearest_rest(offset)`, and it's the first large one afterward too. If too few pictures follow it for that, the strip takes its last rest, and that's the place from then on.
 
 ## The demo
@@ -77,6 +85,7 @@ These hold for all valid options and every offset. The claims are in carousel.st
 - Items never overlap, and neighbors are always exactly one gap apart.
 - Nothing jumps. An item's edges and its content never move farther than the scroll, or against it.
 - Rests are a large width and a gap apart, and every step from one to the next moves the strip. Away from the ends, the picture that becomes the first large one moves exactly as far as the scroll.
+- Outside the two exemptions, every step from one rest to the next moves the strip by at least the least step. A step's move is how far the picture that becomes the first large one travels.
 - The strip doesn't stall. Of all the steps from one rest to the next, at most two move it by less than the difference between a large slot and a sliver, and at most one by just a unit. That needs the difference to be at least a unit for each slot.
 - Between two rests, an item's edges move at a steady rate, to within a unit. In a pattern with two slivers, an item is a sliver whenever any of it is outside the container.
 - Content is centered on its frame, and an odd unit is cropped from the right.

@@ -169,12 +169,15 @@ pub fn Carousel.new(options: Options) -> Carousel fails InvalidOptions {
     }
   }
 
-  Carousel {
+  carousel = Carousel {
     item_count: request.item_count,
     container_width: request.container_width,
     item_height: request.item_height,
     pattern: fit.best_pattern(request),
   }
+
+  proof no_step_is_under_the_widest_crossing(carousel)
+  carousel
 }
 
 pub spec fn Carousel.is_filled(self) -> Bool { @pattern.width() == @container_width }

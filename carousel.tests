@@ -1,4 +1,4 @@
-import ./samples { Sample, phone }
+import ./samples { Sample, phone, thumbnails }
 
 // It has three large slots, a medium one and two slivers.
 const tablet = Options { ..phone, container_width: 840 }
@@ -293,12 +293,10 @@ fn moves(carousel: Carousel) -> List<Int> {
   })
 }
 
-const thumbnails = Options { ..phone, item_count: 20, large_width: 120, small_width: 56 }
-
 test "a row that's a few units short of all large slots doesn't stall near its ends" {
   carousel = Carousel(Options { ..thumbnails, container_width: 1264 })
-  expect moves(carousel) == [64] + List.filled(9, 128) + [8, 64]
-  expect widths_in_view(carousel, 0) == List.filled(8, 120) + [112, 56, 56]
+  expect moves(carousel) == [65] + List.filled(9, 129) + [17, 65]
+  expect widths_in_view(carousel, 0) == List.filled(8, 121) + [104, 56, 56]
 }
 
 test "in any container, at most two presses of next move the strip by little" {
@@ -318,6 +316,16 @@ test "the press that brings the last picture out of its sliver moves the strip" 
   carousel = Carousel(Options { ..thumbnails, container_width: 367 })
   expect moves(carousel).last_items(3) == [135, 23, 71]
   expect widths_in_view(carousel, 0) == [127, 104, 56, 56]
+}
+
+test "a step may be exactly the least step" {
+  carousel = Carousel(Options { ..thumbnails, container_width: 360 })
+  expect widths_in_view(carousel, 0) == [120, 104, 56, 56] and moves(carousel).min() == 16
+}
+
+test "items that only just overflow keep their one tiny step" {
+  carousel = Carousel(Options { ..thumbnails, item_count: 3, container_width: 375 })
+  expect widths_in_view(carousel, 0) == [120, 120, 119] and moves(carousel) == [1]
 }
 
 fn expect_no_tiny_step(options: Options) {

@@ -81,6 +81,7 @@ pub fn best_pattern(request: Request) -> Pattern {
       and result.gap == request.gap
   }
 
+  claim not has_tiny_step(request, result)
   claim every mediums in 0..=2 { keeps_large_width_if_it_can(request, result, mediums) }
 
   if not has_enough_items(request) {
@@ -134,8 +135,9 @@ pub fn best_pattern(request: Request) -> Pattern {
 // Slots that are a unit short would each have a rest where nothing seems to move. So one of them
 // gives way for all, unless that would make it a sliver.
 fn with_shortfall_in_one_slot(request: Request, pattern: Pattern) -> Pattern {
-  proved require fits(request, pattern)
-  claim fits(request, result) and result.has_few_mediums()
+  require pattern.small_width <= request.small_width
+  require pattern.large_count + pattern.medium_count <= request.item_count
+  claim if fits(request, pattern) { fits(request, result) and result.has_few_mediums() }
   claim result.large_width == pattern.large_width
 
   short = if pattern.medium_width == pattern.large_width - 1 { pattern.medium_count } else { 0 }
@@ -143,6 +145,19 @@ fn with_shortfall_in_one_slot(request: Request, pattern: Pattern) -> Pattern {
   if short < 2 or medium_width <= request.small_width { return pattern }
 
   Pattern { ..pattern, large_count: pattern.large_count + short - 1, medium_count: 1, medium_width }
+}
+
+// Where a medium slot crosses the large ones, the strip only moves by the difference in their
+// widths. Under the least step, that looks like the end of the strip.
+pub fn has_tiny_step(request: Request, pattern: Pattern) -> Bool {
+  spread = pattern.large_width - request.small_width
+  only_just_overflows = pattern.large_count + pattern.medium_count == request.item_count
+  if pattern.medium_count == 0 or only_just_overflows or pattern.slot_count() > spread {
+    return false
+  }
+
+  least_step = min((request.large_width - request.medium_width) / 2, spread / 4)
+  pattern.large_width - (pattern.medium_width + pattern.medium_extra) < least_step
 }
 
 // Lower is better. The large width matters most, then having a medium slot, and then its width.
@@ -183,6 +198,9 @@ fn candidate(request: Request, slivers: UpToTwo, slots: Int, mediums: UpToTwo) -
   require slivers + slots <= request.item_count
   require slivers + slots == request.item_count or slivers == wanted_slivers(request)
   claim if result is some(pattern) { fits(request, pattern) }
+  claim if result is some(pattern) {
+    not has_tiny_step(request, with_shortfall_in_one_slot(request, pattern))
+  }
 
   if slots <= mediums { return none }
   larges = slots - mediums
@@ -209,14 +227,15 @@ fn candidate(request: Request, slivers: UpToTwo, slots: Int, mediums: UpToTwo) -
   excess = left_over - left_over.clamp(mediums * narrowest, mediums * widest)
 
   // The medium slots also take what can't be divided among the large ones. If that would make them
-  // reach another size, the large ones give one more unit each.
+  // reach another size, or leave a tiny step, the large ones give one more unit each.
   large_width = request.large_width + excess / larges
   with_mediums(request, slivers, larges, large_width, mediums)
     else with_mediums(request, slivers, larges, large_width + excess.sign(), mediums)
 }
 
 // Gives the medium slots exactly what the others leave. Returns none if they wouldn't be between
-// the other sizes, or if the large slots are narrower than the preferred medium width.
+// the other sizes or would leave a tiny step, or if the large slots are narrower than the preferred
+// medium width.
 fn with_mediums(
   request: Request,
   slivers: UpToTwo,
@@ -245,7 +264,8 @@ fn with_mediums(
     return none
   }
 
-  Pattern { ..pattern, medium_count: mediums, medium_width, medium_extra }
+  filled = Pattern { ..pattern, medium_count: mediums, medium_width, medium_extra }
+  if has_tiny_step(request, with_shortfall_in_one_slot(request, filled)) { none } else { filled }
 }
 
 fn without_mediums(

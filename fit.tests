@@ -1,5 +1,5 @@
 import ./options { Options }
-import ./samples { Sample, phone }
+import ./samples { Sample, phone, thumbnails }
 import ./search { Choice }
 
 // The slots' widths at the start of the strip.
@@ -108,6 +108,37 @@ test "of two even shares that are as near, the one with the nearer medium width 
   }
 
   expect widths(options) == [7] + List.filled(9, 6) + [4, 4]
+}
+
+test "the large width gives way, where a medium slot would be within the least step of it" {
+  expect widths(Options { ..thumbnails, large_width: 186, container_width: 493 })
+    == [171, 89, 89, 56, 56]
+  expect widths(Options { ..phone, item_count: 20, container_width: 1713 })
+    == List.filled(7, 201) + [154, 40, 40]
+}
+
+test "a row with no medium slot has no tiny step" {
+  expect widths(Options { ..thumbnails, container_width: 366 }) == [115, 115, 56, 56]
+}
+
+test "a medium width near the large one makes the least step small" {
+  options = Options { ..thumbnails, medium_width: 110 }
+  expect widths(Options { ..options, container_width: 371 }) == [120, 115, 56, 56]
+  expect widths(Options { ..options, container_width: 375 }) == [124, 115, 56, 56]
+}
+
+test "a tiny step stays only if there are more slots than a large one is wider than a sliver" {
+  options = Options { ..thumbnails, large_width: 60, small_width: 48, gap: 0 }
+  expect widths(Options { ..options, container_width: 755 }) == List.filled(10, 60) + [59, 48, 48]
+  expect widths(Options { ..options, container_width: 695 })
+    == List.filled(8, 61) + [56, 55, 48, 48]
+}
+
+test "slots that are a unit short are judged after one has given way for them all" {
+  options = Options { ..thumbnails, large_width: 9, medium_width: 2, small_width: 1 }
+
+  // The least step is 2, which a row of 9, 8 and 8 would miss.
+  expect widths(Options { ..options, container_width: 59 }) == [9, 9, 7, 1, 1]
 }
 
 test "too few items keep their preferred width" {

@@ -41,6 +41,24 @@ proof fn a_step_moves_by_the_slot_that_crosses(carousel: Carousel, stop: Count) 
   index_splits(stop + 1, 0, carousel.step())
 }
 
+// The shortest step is the one where the widest side slot crosses the large ones.
+proof fn no_step_is_under_the_widest_crossing(carousel: Carousel) {
+  spec pattern = carousel.pattern
+  spec widest = if pattern.medium_count > 0 {
+    pattern.medium_width + pattern.medium_extra
+  } else {
+    pattern.small_width
+  }
+
+  claim every n in 0..carousel.item_count {
+    if n * carousel.step() < carousel.max_offset() {
+      carousel.move_after(n) >= pattern.large_width - widest
+    }
+  } by {
+    if n < carousel.last_stop() { a_step_moves_by_the_slot_that_crosses(carousel, n) }
+  }
+}
+
 // Rounding two edges can't take the width between them outside the range of its resting widths.
 proof fn width_is_between_the_sizes(carousel: Carousel, index: Count, offset: Int) {
   require index < carousel.item_count

@@ -11,6 +11,8 @@ pub const phone = Options {
   gap: 8,
 }
 
+pub const thumbnails = Options { ..phone, item_count: 20, large_width: 120, small_width: 56 }
+
 // Generates valid options that are small enough to try at every offset.
 pub data Sample {
   item_count: Int where 0 <= it <= 14,
