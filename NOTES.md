@@ -1,15 +1,10 @@
 # Notes
 
 ## Open questions
-- **How many items are "enough"?** Taken to be as many as would span the container at the preferred large width, with their gaps. Fewer keep that width, start at the left edge and don't scroll.
-- **What unit are sizes in?** Whole numbers, in a unit that the caller chooses, since floats can't add up exactly. So "continuously" means that one unit of scrolling moves nothing by more than one unit.
-- **Which edge gets the hint?** Both, whenever items are hidden beyond them and there's room for two slivers (rule 6).
-- **Should an item shrink to a sliver before it slides out, at an edge that has none?** Today it does both at once. That only shows in a container with no room for two slivers.
-- **What if a resize changes the gap or the item count too?** The place is still kept by the picture's index, and the strip takes its last rest if that picture is gone. Rests are a large width and a gap apart, so a new gap moves the offset even if the large slots are the same. Rule 7 is for a picture that's still there, and its second sentence for the same item count and gap.
-- **Should the two lists have a limit?** They have none, so `resting_offsets()` takes 8 bytes a rest, or 8 GB for a billion items. A caller with an endless strip has to use `step()` and `max_offset()` instead. The alternative is an iterator, which would change the call's type.
+None.
 
 ## Rules that must always hold
-1. Wherever the carousel rests, the items and gaps fill my container exactly, if I have enough items.
+1. Wherever the carousel rests, the items and gaps fill my container exactly, if I have enough items. That's as many as would span the container at the preferred large width, with their gaps.
 2. I can bring any item to rest at full size, including the first and the last.
 3. Items never overlap.
 4. Nothing jumps: no edge moves farther than I scrolled, or against the way that I scrolled.
@@ -20,6 +15,8 @@
 9. A press of "next" never looks dead. Every step from one rest to the next moves the strip by at least the least step, which README.md defines. That's unless every item has a large or medium slot, or there are more slots than the difference between a large slot and a sliver.
 
 ## Other rules
+- Too few items to fill the container keep the preferred large width, start at the left edge and don't scroll.
+- Sizes are whole numbers, so the spec's "continuously" means that one unit of scrolling moves nothing by more than one unit.
 - Outside rule 9's two exemptions, a pattern isn't allowed if a medium slot is narrower than the large ones by less than the least step. It's judged as it would be shown, after one slot has given way for several that are a unit short.
 - Of the allowed patterns that have the slivers that rule 6 asks for, the one whose large width is nearest to the preferred one wins. Ties go to one that has a medium slot, and then to the nearest medium width. Of two medium slots that are a unit apart, the narrower counts.
 - Slivers keep their width. One or two medium slots give way first, by about half the distance to the next size, and the large slots make up the rest. Those all have one width, so the medium slots may go past halfway by what can't be divided, which is under one unit for each large slot. They never reach another size.
@@ -29,4 +26,5 @@
 - Slivers may be left out when every item has a slot.
 - A hidden item rests at a sliver's width, and slides in or out at that width. At an edge that has no sliver, it grows from that width as it slides in, and shrinks to it as it slides out.
 - Rests are evenly spaced, so near the ends, where the pattern shifts, items move more slowly than the scroll.
+- A resize that also changes the gap or the item count keeps the place by the picture's index, and the strip takes its last rest if that picture is gone. Rests are a large width and a gap apart, so a new gap moves the offset even if the large slots are the same. Rule 7 is for a picture that's still there, and its second sentence for the same item count and gap.
 - A carousel with no items shows nothing, and has one rest, at 0.

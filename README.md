@@ -56,6 +56,8 @@ Lengths are whole numbers in any unit, so that they add up exactly. For motion f
 
 An offset beyond an end is taken as that end. The two lists take time in proportion to their length, and everything else takes constant time.
 
+The lists have no limit. `resting_offsets()` takes 8 bytes of memory for each rest, and there's about one rest for each item, so a billion items would need 8 GB. With a huge count, work the rests out from `step()` and `max_offset()` instead.
+
 A container has *room* for one sliver, or for two, if they and their gaps leave at least the *least large width*. That's the smaller of the preferred medium width and `3 * (small_width + gap)`. When items are hidden, the pattern has as many slivers as there's room for, up to two, and never more than one fewer than the items. If they leave less than the preferred medium width, one large slot takes all that's left. So with slivers of 40, a gap of 8 and a large width of 640, a container of 360 shows 40, 264, 40.
 
 Near an end, a medium slot crosses the large ones, and that step only moves the strip by the difference in their widths. So that a press of "next" never looks dead, a pattern isn't used if that would be under its *least step*. That's the smaller of these, each rounded down:
