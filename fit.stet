@@ -111,10 +111,12 @@ pub fn best_pattern(request: Request) -> Pattern {
       // medium slots, which wins a tie.
       most_added = if mediums == 0 { 2 } else { 1 }
       for added in 0..most_added + 1 {
+        // Once the preferred large width has been found, no later pattern displaces it.
         invariant every done in 0..mediums {
           slivers < wanted or keeps_large_width_if_it_can(request, best, done)
         }
 
+        // Until then, any count of large slots that could keep it is still to be tried.
         invariant every larges: Count {
           if slivers == wanted and leaves_room_for(request, larges, mediums) {
             best.large_width == request.large_width

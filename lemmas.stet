@@ -276,7 +276,6 @@ proof fn large_slots_start_at_the_stop(carousel: Carousel, stop: Count) {
   spec offset = stop * carousel.step()
   claim carousel.is_first_large(stop, offset)
 
-  index_splits(stop, 0, carousel.step())
   prove every index in stop..stop + carousel.pattern.large_count {
     carousel.shows_in_full(index, offset)
   }
