@@ -1,18 +1,21 @@
 # Notes
 
 ## Open questions
-None.
+- Should a resize leave a looping strip at the same offset if it rests more than 4,000,000,000,000,000,000 from zero? Rule 7 promised so, but the answer is to be the old carousel's nearest rest, and that's in the first lap for such an offset. For now it's the nearest rest, which shows exactly the same, and rule 7 has that exception.
 
 ## Rules that must always hold
 1. Wherever the carousel rests, the items and gaps fill my container exactly, if I have enough items. That's as many as would span the container at the preferred large width, with their gaps.
 2. I can bring any item to rest at full size, including the first and the last.
 3. Items never overlap.
-4. Nothing jumps: no edge moves farther than I scrolled, or against the way that I scrolled.
+4. Nothing jumps: no edge moves farther than I scrolled, or against the way that I scrolled. The one exception is in a looping strip, where a picture that leaves on the left joins the back of the queue on the right, at the rest where it's gone. Scrolling back reverses that.
 5. A picture is cropped and never stretched, and its mask never reaches outside it.
 6. When items are hidden beyond an edge, a sliver rests at that edge, if my container has room for two. With room for one, that holds on the right. It has room if the slivers and their gaps leave at least the least large width, which is the smaller of the preferred medium width and three times the sum of a sliver's width and a gap.
-7. A resize leaves the picture that I was at resting at full size. One that changes neither the number of large slots nor their width leaves a resting strip at the same offset.
+7. A resize leaves the picture that I was at resting at full size. One that changes neither the number of large slots nor their width leaves a resting strip at the same offset, unless it starts or stops the looping, or that offset is more than 4,000,000,000,000,000,000 from zero.
 8. The strip doesn't stall. Of all the steps from one rest to the next, at most two move it by less than the difference between a large slot and a sliver, and at most one by just a unit. That needs the difference to be at least a unit for each slot.
 9. A press of "next" never looks dead. Every step from one rest to the next moves the strip by at least the least step, which README.md defines. That's unless every item has a large or medium slot, or there are more slots than the difference between a large slot and a sliver.
+10. A looping strip has no seam. Offsets a whole number of laps apart show exactly the same, and nothing in view jumps or overlaps as the last picture gives way to the first.
+11. No picture is ever in view twice at once.
+12. Every rest of a looping strip fills my container exactly, with a sliver at each edge if there's room for two, and every picture can rest at full size.
 
 ## Other rules
 - Too few items to fill the container keep the preferred large width, start at the left edge and don't scroll.
@@ -26,5 +29,5 @@ None.
 - Slivers may be left out when every item has a slot.
 - A hidden item rests at a sliver's width, and slides in or out at that width. At an edge that has no sliver, it grows from that width as it slides in, and shrinks to it as it slides out.
 - Rests are evenly spaced, so near the ends, where the pattern shifts, items move more slowly than the scroll.
-- A resize that also changes the gap or the item count keeps the place by the picture's index, and the strip takes its last rest if that picture is gone. Rests are a large width and a gap apart, so a new gap moves the offset even if the large slots are the same. Rule 7 is for a picture that's still there, and its second sentence for the same item count and gap.
-- A carousel with no items shows nothing, and has one rest, at 0.
+- A resize that also changes the gap or the item count keeps the place by the picture's index, and the strip takes its last rest, or its first lap's, if that picture is gone. Rests are a large width and a gap apart, so a new gap moves the offset even if the large slots are the same. Rule 7 is for a picture that's still there, and its second sentence for the same item count and gap.
+- A carousel with no items shows nothing, and has one rest, at 0. It's at no picture, so a resize from it leads to 0, even if the new one loops.
