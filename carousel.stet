@@ -368,6 +368,12 @@ pub fn Carousel.rest_for(self, index: Int, from: Int = 0) -> Int? {
   stop * @step()
 }
 
+// The item that the strip is at, as for page dots. That's the first large one at the nearest rest,
+// or none if there are no items.
+pub fn Carousel.current_index(self, offset: Int) -> Int? {
+  if @item_count == 0 { none } else { @nearest_stop(offset) }
+}
+
 // The offset that keeps the user's place, when this carousel replaces one that was at `offset`.
 // The place is the first large item at the nearest rest. It's the first large one here too, unless
 // too few items follow it, and then the strip takes its last rest.

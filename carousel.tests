@@ -211,6 +211,18 @@ fn first_large(carousel: Carousel, offset: Int) -> Int? {
   items.first_where(item => item.visible.width == carousel.pattern.large_width)?.index
 }
 
+test "the strip is at its first picture before the start, and its last after the end" {
+  expect Carousel(phone).current_index(-105) == 0 and Carousel(phone).current_index(5000) == 7
+  expect gallery(400, item_count: 0).current_index(each(-1, 0, 5000)) is none
+}
+
+test "the strip is at the first large picture of the nearest rest" (sample: Sample) {
+  carousel = Carousel(sample.options())
+  for offset in -2..=carousel.max_offset() + 2 {
+    expect carousel.current_index(offset) == first_large(carousel, carousel.nearest_rest(offset))
+  }
+}
+
 test "between any two sizes, the first large picture stays first if it can" (a: Sample, b: Sample) {
   strip = Carousel(a.options())
   resized = Carousel(Options { ..b.options(), item_count: a.item_count })
