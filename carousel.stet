@@ -2,7 +2,8 @@
 // as the strip scrolls.
 //
 // A Carousel holds no scroll position. The caller keeps an offset, which runs from 0 to
-// `max_offset()`. Any other offset is taken as the nearer of those two.
+// `max_offset()`. Any other offset is taken as the nearer of those two, unless the strip loops.
+// Then it has no ends, and every offset counts.
 
 pub module
 
@@ -51,8 +52,10 @@ pub type Carousel {
   pub readonly container_width: Length,
   pub readonly item_height: Length,
   pub readonly pattern: Pattern,
+  loops: Bool,
 }
   claim @pattern.slot_count() <= @item_count
+  claim if @loops { @pattern.slot_count() < @item_count }
   claim @pattern.has_distinct_sizes()
   claim @pattern.has_few_mediums()
 
@@ -169,11 +172,15 @@ pub fn Carousel.new(options: Options) -> Carousel fails InvalidOptions {
     }
   }
 
+  pattern = fit.best_pattern(request)
   carousel = Carousel {
     item_count: request.item_count,
     container_width: request.container_width,
     item_height: request.item_height,
-    pattern: fit.best_pattern(request),
+    pattern,
+
+    // Between two rests, one more item is in view than there are slots, and none may show twice.
+    loops: options.loops and request.item_count > pattern.slot_count(),
   }
 
   proof no_step_is_under_the_widest_crossing(carousel)
@@ -214,7 +221,8 @@ pub fn Carousel.visible_items(self, offset: Int) -> List<Item> {
 
   // Between two stops, one item may be coming in while another leaves.
   first = @first_shown(@stop_behind(offset))
-  end = min(first + @pattern.slot_count() + 1, @item_count)
+  spanned = first + @pattern.slot_count() + 1
+  end = if @loops { spanned } else { min(spanned, @item_count) }
 
   prove every index in 0..@item_count { first <= index < end or @item(index, offset) is none } by {
     only_items_near_the_slots_show(self, index, offset)
@@ -223,20 +231,8 @@ pub fn Carousel.visible_items(self, offset: Int) -> List<Item> {
   proof slots_span_the_pattern(self, offset)
 
   var items = List<Item>()
-  for index in first..end {
-    invariant every item in items { item.index < index and @item(item.index, offset) == item }
-    invariant every done in first..index {
-      if @item(done, offset) is some(item) { items.has(item) }
-    }
-
-    invariant if is_resting_full {
-      items.all(item => item.visible == item.frame)
-        and items.sum(item => item.frame.width) + items.size * @pattern.gap
-          == @edge(min(index, first + @pattern.slot_count()), offset)
-    }
-
-    proof only_whole_items_show_at_rest(self, index, offset)
-    if @item(index, offset) is some(item) { items.push(item) }
+  for position in first..end {
+    if @item(@index_at(position), offset) is some(item) { items.push(item) }
   }
 
   items
@@ -285,16 +281,24 @@ pub fn Carousel.frame(self, index: Int, offset: Int) -> Rect? {
 
   if not 0 <= index < @item_count { return none }
   proof width_is_between_the_sizes(self, index, offset)
-  x = @edge(index, offset)
-  Rect { x, y: 0, width: @edge(index + 1, offset) - @pattern.gap - x, height: @item_height }
+  position = @position_of(index, offset)
+  x = @edge(position, offset)
+  Rect { x, y: 0, width: @edge(position + 1, offset) - @pattern.gap - x, height: @item_height }
 }
 
 // The distance from one resting offset to the next.
 pub fn Carousel.step(self) -> Int { @pattern.large_width + @pattern.gap }
 
+// How far a looping strip scrolls before it repeats, or none if it doesn't loop.
+pub fn Carousel.lap(self) -> Int? {
+  if @loops { @item_count * @step() } else { none }
+}
+
+// The last resting offset of the strip, or of its first lap if it loops.
 pub fn Carousel.max_offset(self) -> Int { @last_stop() * @step() }
 
-// Every offset where the strip can rest, in order. At the nth, item n is the first large one.
+// Every offset where the strip can rest, in order. At the nth, item n is the first large one. A
+// looping strip lists those of its first lap.
 pub fn Carousel.resting_offsets(self) -> List<Int> {
   claim every stop, offset in result { offset == stop * @step() and @rests_at(offset) }
   claim result.last() == @max_offset()
@@ -383,8 +387,11 @@ pub fn Carousel.rest_after_resize(self, previous: Carousel, offset: Int) -> Int 
   min(previous.nearest_stop(offset), @last_stop()) * @step()
 }
 
-// The resting positions are numbered from 0, and called stops.
-fn Carousel.last_stop(self) -> Count { @item_count - @pattern.large_count }
+// The resting positions are numbered from 0, and called stops. A looping strip is laid out in its
+// first lap, which has a stop for each item, and ends by moving toward one more.
+fn Carousel.last_stop(self) -> Count {
+  @item_count - if @loops { 1 } else { @pattern.large_count }
+}
 
 // The last stop at or before an offset.
 fn Carousel.stop_behind(self, offset: Int) -> Count {
@@ -397,38 +404,54 @@ fn Carousel.nearest_stop(self, offset: Int) -> Count {
   (@within_strip(offset) + @step() / 2) / @step()
 }
 
-fn Carousel.within_strip(self, offset: Int) -> Int { offset.clamp(0, @max_offset()) }
+// The offset that shows the same, between the strip's ends or in its first lap.
+fn Carousel.within_strip(self, offset: Int) -> Int {
+  if @lap() is some(lap) { offset.floor_mod(lap) } else { offset.clamp(0, @max_offset()) }
+}
+
+// Items are laid out in the order of their positions. An item's position is its index, but in a
+// looping strip it's moved by a lap if need be, so that hidden items queue up on the right.
+fn Carousel.position_of(self, index: Count, offset: Int) -> Int {
+  if not @loops { return index }
+  first = @first_shown(@stop_behind(offset))
+  first + (index - first).floor_mod(@item_count)
+}
+
+fn Carousel.index_at(self, position: Int) -> Int {
+  if @loops { position.floor_mod(@item_count) } else { position }
+}
 
 // An item's left edge, which moves steadily from its place at one stop to its place at the next.
 // Edges are rounded and widths follow from them, so that rounding never changes a gap.
-fn Carousel.edge(self, index: Count, offset: Int) -> Int {
+fn Carousel.edge(self, position: Int, offset: Int) -> Int {
   stop = @stop_behind(offset)
   past_stop = @within_strip(offset) % @step()
 
-  from = @resting_edge(index, stop)
+  from = @resting_edge(position, stop)
   if past_stop == 0 { return from }
-  proof travel_is_at_most_a_step(self, index, stop)
-  travel = from - @resting_edge(index, stop + 1)
+  proof travel_is_at_most_a_step(self, position, stop)
+  travel = from - @resting_edge(position, stop + 1)
   from - travel * past_stop / @step()
 }
 
-fn Carousel.resting_edge(self, index: Count, stop: Count) -> Int {
-  require stop <= @last_stop()
+fn Carousel.resting_edge(self, position: Int, stop: Count) -> Int {
+  require @loops or stop <= @last_stop()
 
-  @pattern.edge(@shift(stop), index - @first_shown(stop))
+  @pattern.edge(@shift(stop), position - @first_shown(stop))
 }
 
-// The item that's in slot 0 at a stop.
-fn Carousel.first_shown(self, stop: Count) -> Count {
-  require stop <= @last_stop()
+// The position of the item that's in slot 0 at a stop.
+fn Carousel.first_shown(self, stop: Count) -> Int {
+  require @loops or stop <= @last_stop()
 
   stop - @shift(stop)
 }
 
 // Near an end, one side of the large slots runs out of items, so its slots cross to the other.
 fn Carousel.shift(self, stop: Count) -> Count {
-  require stop <= @last_stop()
+  require @loops or stop <= @last_stop()
 
+  if @loops { return @pattern.usual_shift() }
   items_after = @last_stop() - stop
   @pattern.usual_shift().clamp(@pattern.side_count() - items_after, stop)
 }

@@ -363,3 +363,106 @@ test "no press of next is under the least step, in any container from a phone to
 
   for container_width in 240..=1920 { expect_no_tiny_step(Options { ..options, container_width }) }
 }
+
+// Rests are 208 apart, and a lap is 1664.
+const banners = Options { ..phone, loops: true }
+
+// The index and width of each picture in view.
+fn shown(carousel: Carousel, offset: Int) -> List<(Int, Int)> {
+  carousel.visible_items(offset).map(item => (item.index, item.frame.width))
+}
+
+fn starts(carousel: Carousel, offset: Int) -> List<Int> {
+  carousel.visible_items(offset).map(item => item.frame.x)
+}
+
+test "in a looping strip, the first picture follows the last" {
+  carousel = Carousel(banners)
+  expect carousel.lap() == 1664
+  expect shown(carousel, each(0, 1664, -1664)) == [(7, 40), (0, 200), (1, 96), (2, 40)]
+  expect shown(carousel, each(1456, -208)) == [(6, 40), (7, 200), (0, 96), (1, 40)]
+  expect carousel.resting_offsets() == [0, 208, 416, 624, 832, 1040, 1248, 1456]
+  expect carousel.max_offset() == 1456
+}
+
+test "a strip doesn't loop unless it's asked to" {
+  expect Carousel(phone).lap() is none
+  expect widths_in_view(Carousel(phone), 0) == [200, 96, 40, 40]
+}
+
+test "the last picture gives way to the first like any other" {
+  offset = each(1560, -104)
+  expect shown(Carousel(banners), offset) == [(6, 40), (7, 120), (0, 148), (1, 68), (2, 40)]
+  expect starts(Carousel(banners), offset) == [-24, 24, 152, 308, 384]
+}
+
+test "hidden pictures queue on the right, and scrolling back brings the last one to the left" {
+  carousel = Carousel(banners)
+  expect frames(carousel, 0)[3..7] == [span(408, 40), span(456, 40), span(504, 40), span(552, 40)]
+  expect carousel.frame(6, -1) == span(-47, 40)
+}
+
+test "one more picture than slots is enough to loop" {
+  carousel = Carousel(Options { ..banners, item_count: 5 })
+  expect carousel.lap() == 1040
+  expect carousel.visible_items(104).map(item => item.index) == [4, 0, 1, 2, 3]
+}
+
+test "as many pictures as slots don't loop" {
+  carousel = Carousel(Options { ..banners, item_count: 4 })
+  expect carousel.lap() is none
+  expect shown(carousel, -208) == [(0, 200), (1, 96), (2, 40), (3, 40)]
+  expect carousel.next_rest(624) == 624
+}
+
+test "asking to loop keeps the pattern, and changes nothing without a spare item" (sample: Sample) {
+  plain = Carousel(sample.options())
+  asked = Carousel(Options { ..sample.options(), loops: true })
+  expect asked.pattern == plain.pattern
+  if sample.item_count > plain.pattern.slot_count() {
+    expect asked.lap() == sample.item_count * plain.step()
+  } else {
+    expect asked == plain
+  }
+}
+
+test "a strip with room for one sliver loops" {
+  carousel = Carousel(Options { ..banners, item_count: 3, container_width: 200 })
+  expect carousel.lap() == 480
+  expect shown(carousel, -160) == [(2, 152), (0, 40)]
+  expect frames(carousel, 80) == [span(-24, 96), span(80, 96), span(184, 40)]
+}
+
+test "the greatest offset and the greatest count loop too" {
+  expect Carousel(banners).visible_items(Int.max_value()) == Carousel(banners).visible_items(1151)
+  expect Carousel(Options { ..banners, item_count: 1_000_000_000 })
+      .visible_items(0)
+      .map(item => item.index)
+    == [999_999_999, 0, 1, 2]
+}
+
+// A strip that's asked to loop, and nearly always has enough items to.
+fn Sample.looping(self) -> Carousel {
+  slot_count = Carousel(Options { ..@options(), item_count: 1000 }).pattern.slot_count()
+  item_count = if slot_count < 14 { max(@item_count, slot_count + 1) } else { @item_count }
+  Carousel(Options { ..@options(), item_count, loops: true })
+}
+
+test "a loop shows the middle of a long strip that repeats its pictures" (sample: Sample) {
+  carousel = sample.looping()
+  lap = carousel.lap() else return
+  count = carousel.item_count
+  long = Carousel { ..carousel, item_count: 8 * count, loops: false }
+
+  for offset in -lap - 1..=lap + 1 {
+    items = long.visible_items(offset + 4 * lap)
+    expect carousel.visible_items(offset)
+      == items.map(item => Item { ..item, index: item.index % count })
+
+    // The queue is led by the picture that was leftmost at the rest behind.
+    leader = long.visible_items((offset + 4 * lap) / long.step() * long.step())[0].index
+    for index in leader..leader + count {
+      expect carousel.frame(index % count, offset) == long.frame(index, offset + 4 * lap)
+    }
+  }
+}

@@ -13,6 +13,9 @@ pub data Options {
   medium_width: Int? = none,
   small_width: Int,
   gap: Int = 0,
+
+  // Whether the first item follows the last. That needs more items than slots.
+  loops: Bool = false,
 }
 
 pub data OutOfRange { option: Text, value: Int, least: Int }
