@@ -23,6 +23,9 @@ pub type Count = slots.Count
 pub type Gap = slots.Gap
 pub type Length = slots.Length
 
+// A rest is found within a lap of its offset, and up to this far from zero, that can't overflow.
+const far_offset = 4_000_000_000_000_000_000
+
 pub data Rect { x: Int, y: Int, width: Int, height: Int }
 
 pub spec fn Rect.is_inside(self, width: Int, height: Int) -> Bool {
@@ -316,7 +319,7 @@ pub fn Carousel.nearest_rest(self, offset: Int) -> Int {
   @nearest_stop(offset) * @step()
 }
 
-// The first resting offset after this offset, or the last one if there's none.
+// The first resting offset after this offset, or the strip's end if there's none.
 pub fn Carousel.next_rest(self, offset: Int) -> Int {
   spec from = offset.clamp(0, @max_offset())
   claim @rests_at(result)
@@ -325,10 +328,11 @@ pub fn Carousel.next_rest(self, offset: Int) -> Int {
     if @rests_at(rest) and rest > from { result <= rest }
   }
 
-  min(@stop_behind(offset) + 1, @last_stop()) * @step()
+  stop = @search_start(offset).floor_div(@step()) + 1
+  (if @loops { stop } else { min(stop, @last_stop()) }) * @step()
 }
 
-// The last resting offset before this offset, or 0 if there's none.
+// The last resting offset before this offset, or the strip's start if there's none.
 pub fn Carousel.previous_rest(self, offset: Int) -> Int {
   spec from = offset.clamp(0, @max_offset())
   claim @rests_at(result)
@@ -337,7 +341,8 @@ pub fn Carousel.previous_rest(self, offset: Int) -> Int {
     if @rests_at(rest) and rest < from { result >= rest }
   }
 
-  max(@within_strip(offset) - 1, 0) / @step() * @step()
+  stop = (@search_start(offset) - 1).floor_div(@step())
+  (if @loops { stop } else { max(stop, 0) }) * @step()
 }
 
 // The resting offset nearest to `from` at which an item is at full size. A tie goes to the later
@@ -359,6 +364,7 @@ pub fn Carousel.rest_for(self, index: Int, from: Int = 0) -> Int? {
   }
 
   if not 0 <= index < @item_count { return none }
+  if @loops { return @looping_rest_for(index, from) }
   stop = @nearest_stop(from).clamp(index - @pattern.large_count + 1, index)
   proof large_slots_show_whole_items(self, index, stop)
   prove every rest: Int {
@@ -372,10 +378,25 @@ pub fn Carousel.rest_for(self, index: Int, from: Int = 0) -> Int? {
   stop * @step()
 }
 
+// An item is large at a run of stops in every lap. Unless the nearest stop is in such a run, the
+// answer is the end of the run behind it or the start of the one ahead.
+fn Carousel.looping_rest_for(self, index: Count, from: Int) -> Int {
+  require @loops
+
+  stop = @nearest_stop(from)
+  stops_ahead = (index - stop).floor_mod(@item_count)
+  if stops_ahead < @pattern.large_count { return stop * @step() }
+
+  behind = (stop + stops_ahead - @item_count) * @step()
+  ahead = (stop + stops_ahead - @pattern.large_count + 1) * @step()
+  start = @search_start(from)
+  if start - behind < ahead - start { behind } else { ahead }
+}
+
 // The item that the strip is at, as for page dots. That's the first large one at the nearest rest,
 // or none if there are no items.
 pub fn Carousel.current_index(self, offset: Int) -> Int? {
-  if @item_count == 0 { none } else { @nearest_stop(offset) }
+  if @item_count == 0 { none } else { @index_at(@nearest_stop(offset)) }
 }
 
 // The offset that keeps the user's place, when this carousel replaces one that was at `offset`.
@@ -400,8 +421,15 @@ fn Carousel.stop_behind(self, offset: Int) -> Count {
   @within_strip(offset) / @step()
 }
 
-fn Carousel.nearest_stop(self, offset: Int) -> Count {
-  (@within_strip(offset) + @step() / 2) / @step()
+// In a looping strip, this may be in any lap.
+fn Carousel.nearest_stop(self, offset: Int) -> Int {
+  (@search_start(offset) + @step() / 2).floor_div(@step())
+}
+
+// The offset that rests are found from. Callers animate to a rest, so it stays in its lap if it
+// can.
+fn Carousel.search_start(self, offset: Int) -> Int {
+  if @loops and -far_offset <= offset <= far_offset { offset } else { @within_strip(offset) }
 }
 
 // The offset that shows the same, between the strip's ends or in its first lap.

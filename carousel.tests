@@ -466,3 +466,80 @@ test "a loop shows the middle of a long strip that repeats its pictures" (sample
     }
   }
 }
+
+test "a looping strip's rests go on past both ends, and a tie goes to the greater offset" {
+  carousel = Carousel(banners)
+  expect carousel.next_rest(1456) == 1664 and carousel.previous_rest(0) == -208
+  expect carousel.nearest_rest(-104) == 0 and carousel.current_index(-104) == 0
+  expect carousel.nearest_rest(-105) == -208 and carousel.current_index(-105) == 7
+}
+
+test "a picture is brought to full size by the shorter way around" {
+  carousel = Carousel(banners)
+  expect [7, 5, 4].map(index => carousel.rest_for(index, from: 0)) == [-208, -624, 832]
+  expect carousel.rest_for(4, from: -1) == -832
+  expect carousel.rest_for(1, from: 3328) == 3536
+  expect carousel.rest_for(each(-1, 8), from: 0) is none
+
+  wide = Carousel(Options { ..banners, container_width: 1000 })
+  expect [2, 5, 6].map(index => wide.rest_for(index, from: 0)) == [0, 624, -416]
+}
+
+test "a loop's rests match a search of those in the laps around" (sample: Sample) {
+  carousel = sample.looping()
+  lap = carousel.lap() else return
+  rests = [-2, -1, 0, 1, 2].flat_map(n => carousel.resting_offsets().map(rest => n * lap + rest))
+  for offset in -lap - 1..=lap + 1 {
+    nearest = rests.min_by(rest => ((rest - offset).abs(), -rest)) else panic("no rests")
+    expect carousel.nearest_rest(offset) == nearest
+    expect carousel.next_rest(offset) == rests.first_where(rest => rest > offset)
+    expect carousel.previous_rest(offset) == rests.last_where(rest => rest < offset)
+    expect carousel.current_index(offset) == first_large(carousel, nearest)
+  }
+
+  for index in 0..carousel.item_count {
+    in_full = rests.filter(rest => {
+      carousel.item(index, rest)?.visible.width == carousel.pattern.large_width
+    })
+
+    for from in -lap - 1..=lap + 1 {
+      expect carousel.rest_for(index, from) == in_full.min_by(rest => ((rest - from).abs(), -rest))
+    }
+  }
+}
+
+const far = 4_000_000_000_000_000_000
+
+test "only an offset that's very far from zero is moved into the first lap" {
+  carousel = Carousel(banners)
+  expect carousel.next_rest(far) == far + 48 and carousel.previous_rest(-far) == -far - 48
+  expect carousel.next_rest(Int.max_value()) == 1248
+
+  (offset, moved) =
+    each((far + 1, 1409), (-far - 1, 255), (Int.max_value(), 1151), (Int.min_value(), 512))
+  expect carousel.nearest_rest(offset) == carousel.nearest_rest(moved)
+  expect carousel.next_rest(offset) == carousel.next_rest(moved)
+  expect carousel.previous_rest(offset) == carousel.previous_rest(moved)
+  expect carousel.rest_for(3, from: offset) == carousel.rest_for(3, from: moved)
+  expect carousel.current_index(offset) == carousel.current_index(moved)
+}
+
+test "the largest options loop, at any offset" {
+  most = 1_000_000_000
+  carousel = Carousel(Options {
+    item_count: most,
+    container_width: most,
+    item_height: most,
+    large_width: each(most / 7, most),
+    small_width: each(1, most / 8),
+    gap: each(0, most),
+    loops: true,
+  })
+
+  index = each(0, most / 2, most - 1)
+  from = each(Int.min_value(), -far, -1, far, Int.max_value())
+  offset = carousel.rest_for(index, from) else panic("the item exists")
+  expect used_width(carousel, offset) == most
+  expect carousel.item(index, offset)?.visible.width == carousel.pattern.large_width
+  expect carousel.previous_rest(from) < carousel.next_rest(from)
+}
