@@ -401,11 +401,19 @@ pub fn Carousel.current_index(self, offset: Int) -> Int? {
 
 // The offset that keeps the user's place, when this carousel replaces one that was at `offset`.
 // The place is the first large item at the nearest rest. It's the first large one here too, unless
-// too few items follow it, and then the strip takes its last rest.
+// too few items follow it, and then the strip takes its last rest (its first lap's, if it loops).
 pub fn Carousel.rest_after_resize(self, previous: Carousel, offset: Int) -> Int {
   claim @rests_at(result)
 
-  min(previous.nearest_stop(offset), @last_stop()) * @step()
+  // With the same rests as before, a looping strip stays in its lap.
+  if @loops
+      and previous.loops
+      and @item_count == previous.item_count
+      and @step() == previous.step() {
+    return previous.nearest_rest(offset)
+  }
+
+  min(previous.index_at(previous.nearest_stop(offset)), @last_stop()) * @step()
 }
 
 // The resting positions are numbered from 0, and called stops. A looping strip is laid out in its

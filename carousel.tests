@@ -543,3 +543,60 @@ test "the largest options loop, at any offset" {
   expect carousel.item(index, offset)?.visible.width == carousel.pattern.large_width
   expect carousel.previous_rest(from) < carousel.next_rest(from)
 }
+
+fn banners_in(container_width: Int, item_count: Int = 8) -> Carousel {
+  Carousel(Options { ..banners, item_count, container_width })
+}
+
+test "a resize keeps the picture, whether it keeps, starts or stops the looping" {
+  strip = banners_in(400)
+  expect banners_in(420).rest_after_resize(strip, -208) == -208
+  expect banners_in(360).rest_after_resize(strip, -208) == 1288
+  expect banners_in(1280).lap() is none and banners_in(1280).rest_after_resize(strip, -208) == 624
+  expect banners_in(400, item_count: 5).rest_after_resize(strip, -208) == 832
+  expect banners_in(360).rest_after_resize(banners_in(1280), 416) == 368
+}
+
+test "a resize only stays in its lap if the count and the distance between rests are the same" {
+  strip = banners_in(400)
+  expect banners_in(1000).rest_after_resize(strip, 3500) == 3536
+  expect banners_in(400, item_count: 9).rest_after_resize(strip, 3500) == 208
+  expect Carousel(phone).rest_after_resize(strip, 3500) == 208
+
+  // The lap is as long, but it's divided among more pictures.
+  finer = Carousel(Options { ..banners, item_count: 16, large_width: 96, container_width: 374 })
+  expect finer.lap() == strip.lap() and finer.rest_after_resize(strip, 3500) == 104
+
+  // The end of a lap is nearest to the first picture.
+  expect banners_in(360).rest_after_resize(strip, 1663) == 0
+}
+
+test "a resize at a very far rest leads to the same one in the first lap" {
+  expect banners_in(420).rest_after_resize(banners_in(400), far - 160) == far - 160
+  expect banners_in(420).rest_after_resize(banners_in(400), far + 48) == 1456
+}
+
+test "a resize between a loop and no pictures leads to 0" {
+  expect banners_in(400).rest_after_resize(banners_in(400, item_count: 0), 416) == 0
+  expect banners_in(400, item_count: 0).rest_after_resize(banners_in(400), -208) == 0
+}
+
+test "a resize to or from a loop matches a search for the picture" (a: Sample, b: Sample) {
+  strip = each(a.looping(), Carousel(a.options()))
+  resized = each(a.looping(), b.looping(), Carousel(b.options()))
+  has_same_rests = strip.lap() is not none
+    and resized.lap() is not none
+    and (strip.item_count, strip.step()) == (resized.item_count, resized.step())
+
+  reach = (strip.item_count + 1) * strip.step()
+  for offset in -reach..=reach {
+    place = first_large(strip, strip.nearest_rest(offset)) else 0
+    same_place = resized.resting_offsets().first_where(rest => first_large(resized, rest) == place)
+    expect resized.rest_after_resize(strip, offset)
+      == if has_same_rests {
+        strip.nearest_rest(offset)
+      } else {
+        same_place else resized.max_offset()
+      }
+  }
+}
