@@ -1,5 +1,6 @@
-// Prints an SVG of one carousel at a series of offsets, from the start of its strip to the end.
-// Its arguments, both optional, are the container's width and the number of pictures.
+// Prints an SVG of one carousel at a series of offsets, from the start of its strip to the end, or
+// through one lap. Its arguments, all optional, are the container's width, the number of pictures
+// and the word "loop".
 
 import carousel { Carousel, Item, Options }
 import markup
@@ -10,7 +11,7 @@ const rows_per_step = 2
 
 fn main() -> u8 {
   options = options_from_arguments() else {
-    Log.line("usage: demo [CONTAINER_WIDTH [ITEM_COUNT]]")
+    Log.line("usage: demo [CONTAINER_WIDTH [ITEM_COUNT [loop]]]")
     return 2
   }
 
@@ -19,10 +20,11 @@ fn main() -> u8 {
 }
 
 fn options_from_arguments() -> Options? {
-  (container_width, item_count) = match Env.args() {
-    [] => (600, 7)
-    [width] => (try width.to_int(), 7)
-    [width, count] => (try width.to_int(), try count.to_int())
+  (container_width, item_count, loops) = match Env.args() {
+    [] => (600, 7, false)
+    [width] => (try width.to_int(), 7, false)
+    [width, count] => (try width.to_int(), try count.to_int(), false)
+    [width, count, "loop"] => (try width.to_int(), try count.to_int(), true)
     else => return none
   }
 
@@ -33,12 +35,13 @@ fn options_from_arguments() -> Options? {
     large_width: 190,
     small_width: 40,
     gap: 8,
+    loops,
   }
 }
 
 fn filmstrip(strip: Carousel) -> Html {
   row_height = strip.item_height + margin
-  row_count = strip.max_offset() / strip.step() * rows_per_step + 1
+  row_count = (strip.lap() else strip.max_offset()) / strip.step() * rows_per_step + 1
   rows = List.filled_by(row_count, n => {
     row(strip, n * strip.step() / rows_per_step, top: margin + n * row_height)
   })
