@@ -193,7 +193,23 @@ pub fn Carousel.new(options: Options) -> Carousel fails InvalidOptions {
 pub spec fn Carousel.is_filled(self) -> Bool { @pattern.width() == @container_width }
 
 pub spec fn Carousel.rests_at(self, offset: Int) -> Bool {
-  0 <= offset <= @max_offset() and offset % @step() == 0
+  (@loops or 0 <= offset <= @max_offset()) and offset % @step() == 0
+}
+
+// How many items are to the left of this one. In a looping strip, the item in the first slot at the
+// rest behind leads them all, and the first item follows the last.
+pub spec fn Carousel.rank(self, index: Int, offset: Int) -> Int {
+  if not @loops { return index }
+  (index + @pattern.usual_shift() - offset.floor_div(@step())).floor_mod(@item_count)
+}
+
+// An offset, moved by whole laps into the first lap if it's very far from zero.
+pub spec fn Carousel.brought_near(self, offset: Int) -> Int {
+  if @lap() is some(lap) and offset.abs() > 4_000_000_000_000_000_000 {
+    offset.floor_mod(lap)
+  } else {
+    offset
+  }
 }
 
 pub spec fn Carousel.shows_in_full(self, index: Int, offset: Int) -> Bool {
@@ -209,7 +225,10 @@ pub spec fn is_preferred(offset: Int, over: Int, from: Int) -> Bool {
 // The items that are in view, from left to right. It spends no time on the hidden ones.
 pub fn Carousel.visible_items(self, offset: Int) -> List<Item> {
   claim every item in result { @item(item.index, offset) == item }
-  claim every i in 1..result.size { result[i - 1].index < result[i].index }
+  claim every i in 1..result.size {
+    @rank(result[i - 1].index, offset) < @rank(result[i].index, offset)
+  }
+
   claim every index in 0..@item_count {
     if @item(index, offset) is some(item) { result.has(item) }
   }
@@ -227,7 +246,9 @@ pub fn Carousel.visible_items(self, offset: Int) -> List<Item> {
   spanned = first + @pattern.slot_count() + 1
   end = if @loops { spanned } else { min(spanned, @item_count) }
 
-  prove every index in 0..@item_count { first <= index < end or @item(index, offset) is none } by {
+  prove every index in 0..@item_count {
+    first <= @position_of(index, offset) < end or @item(index, offset) is none
+  } by {
     only_items_near_the_slots_show(self, index, offset)
   }
 
@@ -235,7 +256,32 @@ pub fn Carousel.visible_items(self, offset: Int) -> List<Item> {
 
   var items = List<Item>()
   for position in first..end {
-    if @item(@index_at(position), offset) is some(item) { items.push(item) }
+    invariant every item in items {
+      @item(item.index, offset) == item
+        and @rank(item.index, offset) < position - @first_position(@stop_behind(offset))
+    }
+
+    invariant every i in 1..items.size {
+      @rank(items[i - 1].index, offset) < @rank(items[i].index, offset)
+    }
+
+    invariant every done in 0..@item_count {
+      if @position_of(done, offset) < position and @item(done, offset) is some(item) {
+        items.has(item)
+      }
+    }
+
+    invariant if is_resting_full {
+      items.all(item => item.visible == item.frame)
+        and items.sum(item => item.frame.width) + items.size * @pattern.gap
+          == @edge(min(position, first + @pattern.slot_count()), offset)
+    }
+
+    index = @index_at(position)
+    proof each_position_has_an_item(self, position, offset)
+    proof positions_follow_the_ranks(self, index, offset)
+    proof only_whole_items_show_at_rest(self, index, offset)
+    if @item(index, offset) is some(item) { items.push(item) }
   }
 
   items
@@ -283,8 +329,8 @@ pub fn Carousel.frame(self, index: Int, offset: Int) -> Rect? {
   claim if result is some(frame) { frame.y == 0 and frame.height == @item_height }
 
   if not 0 <= index < @item_count { return none }
-  proof width_is_between_the_sizes(self, index, offset)
   position = @position_of(index, offset)
+  proof width_is_between_the_sizes(self, position, offset)
   x = @edge(position, offset)
   Rect { x, y: 0, width: @edge(position + 1, offset) - @pattern.gap - x, height: @item_height }
 }
@@ -313,7 +359,9 @@ pub fn Carousel.resting_offsets(self) -> List<Int> {
 pub fn Carousel.nearest_rest(self, offset: Int) -> Int {
   claim @rests_at(result)
   claim every rest: Int {
-    if @rests_at(rest) { is_preferred(result, over: rest, from: offset) }
+    if @rests_at(rest) {
+      is_preferred(result, over: rest, from: @brought_near(offset))
+    }
   }
 
   @nearest_stop(offset) * @step()
@@ -321,9 +369,9 @@ pub fn Carousel.nearest_rest(self, offset: Int) -> Int {
 
 // The first resting offset after this offset, or the strip's end if there's none.
 pub fn Carousel.next_rest(self, offset: Int) -> Int {
-  spec from = offset.clamp(0, @max_offset())
+  spec from = if @loops { @brought_near(offset) } else { offset.clamp(0, @max_offset()) }
   claim @rests_at(result)
-  claim if from < @max_offset() { result > from } else { result == @max_offset() }
+  claim if @loops or from < @max_offset() { result > from } else { result == @max_offset() }
   claim every rest: Int {
     if @rests_at(rest) and rest > from { result <= rest }
   }
@@ -334,9 +382,9 @@ pub fn Carousel.next_rest(self, offset: Int) -> Int {
 
 // The last resting offset before this offset, or the strip's start if there's none.
 pub fn Carousel.previous_rest(self, offset: Int) -> Int {
-  spec from = offset.clamp(0, @max_offset())
+  spec from = if @loops { @brought_near(offset) } else { offset.clamp(0, @max_offset()) }
   claim @rests_at(result)
-  claim if from > 0 { result < from } else { result == 0 }
+  claim if @loops or from > 0 { result < from } else { result == 0 }
   claim every rest: Int {
     if @rests_at(rest) and rest < from { result >= rest }
   }
@@ -358,7 +406,7 @@ pub fn Carousel.rest_for(self, index: Int, from: Int = 0) -> Int? {
   claim if result is some(offset) {
     every rest: Int {
       if @rests_at(rest) and @shows_in_full(index, rest) {
-        is_preferred(offset, over: rest, from: from)
+        is_preferred(offset, over: rest, from: @brought_near(from))
       }
     }
   }
@@ -366,13 +414,13 @@ pub fn Carousel.rest_for(self, index: Int, from: Int = 0) -> Int? {
   if not 0 <= index < @item_count { return none }
   if @loops { return @looping_rest_for(index, from) }
   stop = @nearest_stop(from).clamp(index - @pattern.large_count + 1, index)
-  proof large_slots_show_whole_items(self, index, stop)
+  proof what_a_stop_shows_in_full(self, index, stop)
   prove every rest: Int {
     if @rests_at(rest) and @shows_in_full(index, rest) {
       is_preferred(stop * @step(), over: rest, from: from)
     }
   } by {
-    only_large_slots_show_whole_items(self, index, rest)
+    just_the_large_slots_show_whole_items(self, index, rest)
   }
 
   stop * @step()
@@ -381,10 +429,17 @@ pub fn Carousel.rest_for(self, index: Int, from: Int = 0) -> Int? {
 // An item is large at a run of stops in every lap. Unless the nearest stop is in such a run, the
 // answer is the end of the run behind it or the start of the one ahead.
 fn Carousel.looping_rest_for(self, index: Count, from: Int) -> Int {
-  require @loops
+  require @loops, index < @item_count
+  claim @rests_at(result) and @shows_in_full(index, result)
+  claim every rest: Int {
+    if @rests_at(rest) and @shows_in_full(index, rest) {
+      is_preferred(result, over: rest, from: @brought_near(from))
+    }
+  }
 
   stop = @nearest_stop(from)
   stops_ahead = (index - stop).floor_mod(@item_count)
+  proof a_loop_shows_whole_items_in_runs(self, index, stop)
   if stops_ahead < @pattern.large_count { return stop * @step() }
 
   behind = (stop + stops_ahead - @item_count) * @step()
@@ -460,6 +515,8 @@ fn Carousel.index_at(self, position: Int) -> Int {
 // An item's left edge, which moves steadily from its place at one stop to its place at the next.
 // Edges are rounded and widths follow from them, so that rounding never changes a gap.
 fn Carousel.edge(self, position: Int, offset: Int) -> Int {
+  proved require @has_edge(position, @stop_behind(offset))
+
   stop = @stop_behind(offset)
   past_stop = @within_strip(offset) % @step()
 
@@ -472,6 +529,7 @@ fn Carousel.edge(self, position: Int, offset: Int) -> Int {
 
 fn Carousel.resting_edge(self, position: Int, stop: Count) -> Int {
   require @loops or stop <= @last_stop()
+  proved require -slots.limit <= position - @first_shown(stop) <= slots.limit
 
   @pattern.edge(@shift(stop), position - @first_shown(stop))
 }

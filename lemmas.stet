@@ -2,15 +2,105 @@
 
 part of carousel
 
+// The last stop that the strip moves toward. In a loop, that's the first of the next lap.
+spec fn Carousel.end_stop(self) -> Int {
+  if @loops { @item_count } else { @last_stop() }
+}
+
+// The position of the leftmost item, from a stop until the next.
+spec fn Carousel.first_position(self, stop: Count) -> Int {
+  if @loops { @first_shown(stop) } else { 0 }
+}
+
+spec fn Carousel.has_item(self, position: Int, stop: Count) -> Bool {
+  0 <= position - @first_position(stop) < @item_count
+}
+
+// The position after the last item has an edge too, which gives that item its width.
+spec fn Carousel.has_edge(self, position: Int, stop: Count) -> Bool {
+  0 <= position - @first_position(stop) <= @item_count
+}
+
+// Like std's division_is_unique, for numbers of either sign.
+proof fn floor_division_is_unique(n: Int, divisor: Int, quotient: Int, remainder: Int) {
+  require 0 <= remainder < divisor, n == quotient * divisor + remainder
+  claim n.floor_div(divisor) == quotient and n.floor_mod(divisor) == remainder
+}
+
+// Moving an offset into the first lap takes whole laps off its stop, and leaves the rest alone.
+proof fn laps_are_whole_stops(carousel: Carousel, offset: Int) {
+  require carousel.loops
+
+  spec step = carousel.step()
+  claim carousel.stop_behind(offset) == offset.floor_div(step).floor_mod(carousel.item_count)
+  claim carousel.within_strip(offset) % step == offset.floor_mod(step)
+
+  count = carousel.item_count
+  laps = offset.floor_div(count * step)
+  stop = carousel.stop_behind(offset)
+  floor_division_is_unique(offset, step, laps * count + stop, carousel.within_strip(offset) % step)
+  floor_division_is_unique(laps * count + stop, count, laps, stop)
+}
+
+proof fn a_rest_is_at_a_stop(carousel: Carousel, offset: Int) {
+  claim if carousel.rests_at(offset) { carousel.within_strip(offset) % carousel.step() == 0 }
+
+  if carousel.loops { laps_are_whole_stops(carousel, offset) }
+}
+
+proof fn positions_follow_the_ranks(carousel: Carousel, index: Count, offset: Int) {
+  require index < carousel.item_count
+  claim carousel.position_of(index, offset)
+    == carousel.first_position(carousel.stop_behind(offset)) + carousel.rank(index, offset)
+  claim 0 <= carousel.rank(index, offset) < carousel.item_count
+  claim carousel.index_at(carousel.position_of(index, offset)) == index
+
+  if carousel.loops {
+    count = carousel.item_count
+    stops = offset.floor_div(carousel.step())
+    slot = index - carousel.first_shown(carousel.stop_behind(offset))
+    laps_are_whole_stops(carousel, offset)
+    floor_division_is_unique(
+      index + carousel.pattern.usual_shift() - stops,
+      count,
+      slot.floor_div(count) - stops.floor_div(count),
+      slot.floor_mod(count),
+    )
+    floor_division_is_unique(
+      carousel.position_of(index, offset),
+      count,
+      -slot.floor_div(count),
+      index,
+    )
+  }
+}
+
+proof fn each_position_has_an_item(carousel: Carousel, position: Int, offset: Int) {
+  require carousel.has_item(position, carousel.stop_behind(offset))
+  claim 0 <= carousel.index_at(position) < carousel.item_count
+  claim carousel.position_of(carousel.index_at(position), offset) == position
+
+  if carousel.loops {
+    count = carousel.item_count
+    first = carousel.first_shown(carousel.stop_behind(offset))
+    floor_division_is_unique(
+      carousel.index_at(position) - first,
+      count,
+      -position.floor_div(count),
+      position - first,
+    )
+  }
+}
+
 // From one stop to the next, either every item moves up a slot or the pattern shifts by one.
-proof fn travel_is_at_most_a_step(carousel: Carousel, index: Count, stop: Count) {
-  require stop < carousel.last_stop()
+proof fn travel_is_at_most_a_step(carousel: Carousel, position: Int, stop: Count) {
+  require stop < carousel.end_stop(), carousel.has_edge(position, stop)
   claim 0
-    <= carousel.resting_edge(index, stop) - carousel.resting_edge(index, stop + 1)
+    <= carousel.resting_edge(position, stop) - carousel.resting_edge(position, stop + 1)
     <= carousel.step()
 
   shift = carousel.shift(stop)
-  slot = index - carousel.first_shown(stop)
+  slot = position - carousel.first_shown(stop)
   if carousel.shift(stop + 1) == shift {
     // The item travels the width of the slot that it moves into, and a gap.
     slots.slot_has_its_width(carousel.pattern, shift, slot - 1)
@@ -37,8 +127,22 @@ proof fn a_step_moves_by_the_slot_that_crosses(carousel: Carousel, stop: Count) 
       pattern.large_width - pattern.small_width
     }
 
+  an_item_rests_at_its_edge(carousel, stop + 1, stop)
+  an_item_rests_at_its_edge(carousel, stop + 1, stop + 1)
+}
+
+proof fn an_item_rests_at_its_edge(carousel: Carousel, index: Count, stop: Count) {
+  require stop <= carousel.last_stop(), index < carousel.item_count, carousel.has_item(index, stop)
+
+  spec offset = stop * carousel.step()
+  claim carousel.frame(index, offset) is some(frame)
+    and frame.x == carousel.resting_edge(index, stop)
+
   index_splits(stop, 0, carousel.step())
-  index_splits(stop + 1, 0, carousel.step())
+  prove carousel.within_strip(offset) == offset
+  prove carousel.stop_behind(offset) == stop
+  prove carousel.index_at(index) == index
+  each_position_has_an_item(carousel, index, offset)
 }
 
 // The shortest step is the one where the widest side slot crosses the large ones.
@@ -60,11 +164,11 @@ proof fn no_step_is_under_the_widest_crossing(carousel: Carousel) {
 }
 
 // Rounding two edges can't take the width between them outside the range of its resting widths.
-proof fn width_is_between_the_sizes(carousel: Carousel, index: Count, offset: Int) {
-  require index < carousel.item_count
+proof fn width_is_between_the_sizes(carousel: Carousel, position: Int, offset: Int) {
+  require carousel.has_item(position, carousel.stop_behind(offset))
 
   spec width =
-    carousel.edge(index + 1, offset) - carousel.edge(index, offset) - carousel.pattern.gap
+    carousel.edge(position + 1, offset) - carousel.edge(position, offset) - carousel.pattern.gap
   claim carousel.pattern.small_width <= width <= carousel.pattern.large_width
 
   stop = carousel.stop_behind(offset)
@@ -72,17 +176,17 @@ proof fn width_is_between_the_sizes(carousel: Carousel, index: Count, offset: In
   slots.slot_has_its_width(
     carousel.pattern,
     carousel.shift(stop),
-    index - carousel.first_shown(stop),
+    position - carousel.first_shown(stop),
   )
   if past_stop > 0 {
     next = stop + 1
     slots.slot_has_its_width(
       carousel.pattern,
       carousel.shift(next),
-      index - carousel.first_shown(next),
+      position - carousel.first_shown(next),
     )
-    left = carousel.resting_edge(index, stop) - carousel.resting_edge(index, next)
-    right = carousel.resting_edge(index + 1, stop) - carousel.resting_edge(index + 1, next)
+    left = carousel.resting_edge(position, stop) - carousel.resting_edge(position, next)
+    right = carousel.resting_edge(position + 1, stop) - carousel.resting_edge(position + 1, next)
     scaling_brings_closer(min(left, right), max(left, right), past_stop, carousel.step())
   }
 }
@@ -92,9 +196,14 @@ proof fn scaling_brings_closer(low: Int, high: Int, part: Int, whole: Int) {
   claim 0 <= high * part / whole - low * part / whole <= high - low
 }
 
-proof fn edges_are_in_order(carousel: Carousel, offset: Int, earlier: Count, later: Count) {
-  require earlier <= later <= carousel.item_count
+proof fn edges_are_in_order(carousel: Carousel, offset: Int, earlier: Int, later: Int) {
+  spec stop = carousel.stop_behind(offset)
+
+  require earlier <= later, carousel.has_edge(earlier, stop), carousel.has_edge(later, stop)
+
   claim carousel.edge(earlier, offset) <= carousel.edge(later, offset)
+
+  decreases later - earlier
 
   if earlier < later {
     edges_are_in_order(carousel, offset, earlier, later - 1)
@@ -103,7 +212,7 @@ proof fn edges_are_in_order(carousel: Carousel, offset: Int, earlier: Count, lat
 }
 
 proof fn edge_moves_by_at_most_one(carousel: Carousel, index: Count, offset: Int) {
-  require 0 <= offset < carousel.max_offset()
+  require not carousel.loops, index <= carousel.item_count, 0 <= offset < carousel.max_offset()
   claim 0 <= carousel.edge(index, offset) - carousel.edge(index, offset + 1) <= 1
 
   step = carousel.step()
@@ -120,6 +229,7 @@ proof fn edge_moves_by_at_most_one(carousel: Carousel, index: Count, offset: Int
 }
 
 proof fn edge_moves_steadily(carousel: Carousel, index: Count, stop: Count, past: Int) {
+  require not carousel.loops, index <= carousel.item_count
   require stop < carousel.last_stop(), 0 <= past < carousel.step()
 
   spec step = carousel.step()
@@ -135,7 +245,7 @@ proof fn edge_moves_steadily(carousel: Carousel, index: Count, stop: Count, past
 }
 
 proof fn edge_follows_the_scroll(carousel: Carousel, index: Count, from: Int, to: Int) {
-  require from <= to
+  require not carousel.loops, index <= carousel.item_count, from <= to
   claim 0 <= carousel.edge(index, from) - carousel.edge(index, to) <= to - from
   decreases to - from
 
@@ -145,22 +255,123 @@ proof fn edge_follows_the_scroll(carousel: Carousel, index: Count, from: Int, to
   }
 }
 
+// In a loop, where the left edge of a slot has got to, on its way to the slot before.
+spec fn Carousel.gliding_edge(self, slot: Int, past: Int) -> Int {
+  from = @pattern.edge(@pattern.usual_shift(), slot)
+  from - (from - @pattern.edge(@pattern.usual_shift(), slot - 1)) * past / @step()
+}
+
+proof fn a_looping_frame_follows_from_its_rank(carousel: Carousel, index: Count, offset: Int) {
+  require carousel.loops, index < carousel.item_count
+
+  spec rank = carousel.rank(index, offset)
+  spec past = offset.floor_mod(carousel.step())
+  claim carousel.frame(index, offset) is some(frame)
+    and frame.x == carousel.gliding_edge(rank, past)
+    and frame.x + frame.width + carousel.pattern.gap == carousel.gliding_edge(rank + 1, past)
+
+  laps_are_whole_stops(carousel, offset)
+  positions_follow_the_ranks(carousel, index, offset)
+}
+
+// Each rest moves an item up the queue, or from its front to its back.
+proof fn ranks_count_down(carousel: Carousel, index: Count, from: Int, to: Int) {
+  spec passed = carousel.rests_passed(from, to)
+
+  require carousel.loops, 0 <= passed <= 1
+
+  spec rank = carousel.rank(index, from)
+  claim carousel.rank(index, to)
+    == if rank >= passed { rank - passed } else { carousel.item_count - 1 }
+
+  stop = from.floor_div(carousel.step())
+  remainder_moves(index + carousel.pattern.usual_shift() - stop, -passed, carousel.item_count)
+}
+
+proof fn a_unit_reaches_at_most_one_rest(carousel: Carousel, offset: Int) {
+  spec step = carousel.step()
+  spec past = offset.floor_mod(step)
+  claim carousel.rests_passed(offset, offset + 1) == if past + 1 < step { 0 } else { 1 }
+  claim (offset + 1).floor_mod(step) == if past + 1 < step { past + 1 } else { 0 }
+
+  if past + 1 < step {
+    floor_division_is_unique(offset + 1, step, offset.floor_div(step), past + 1)
+  } else {
+    floor_division_is_unique(offset + 1, step, offset.floor_div(step) + 1, 0)
+  }
+}
+
+proof fn gliding_edge_moves_by_at_most_one(carousel: Carousel, slot: Count, past: Int) {
+  require 0 <= past < carousel.step()
+  claim 0 <= carousel.gliding_edge(slot, past) - carousel.gliding_edge(slot, past + 1) <= 1
+  claim if past + 1 == carousel.step() {
+    carousel.gliding_edge(slot, past + 1)
+      == carousel.pattern.edge(carousel.pattern.usual_shift(), slot - 1)
+  }
+
+  shift = carousel.pattern.usual_shift()
+  travel = carousel.pattern.edge(shift, slot) - carousel.pattern.edge(shift, slot - 1)
+  slots.slot_has_its_width(carousel.pattern, shift, slot - 1)
+  scaling_brings_closer(past, past + 1, travel, carousel.step())
+}
+
+// Whether both sides of an item move left from one offset to another, and no farther than the
+// scroll.
+spec fn Carousel.follows_the_scroll(self, index: Count, from: Int, to: Int) -> Bool {
+  @frame(index, from) is some(a)
+    and @frame(index, to) is some(b)
+    and 0 <= a.x - b.x <= to - from
+    and 0 <= (a.x + a.width) - (b.x + b.width) <= to - from
+}
+
+proof fn a_looping_item_moves_by_at_most_one(carousel: Carousel, index: Count, offset: Int) {
+  require carousel.loops, index < carousel.item_count, offset < Int.max_value()
+  require carousel.rests_passed(offset, offset + 1) <= carousel.rank(index, offset)
+  claim carousel.follows_the_scroll(index, offset, offset + 1)
+
+  rank = carousel.rank(index, offset)
+  past = offset.floor_mod(carousel.step())
+  a_unit_reaches_at_most_one_rest(carousel, offset)
+  ranks_count_down(carousel, index, offset, offset + 1)
+  a_looping_frame_follows_from_its_rank(carousel, index, offset)
+  a_looping_frame_follows_from_its_rank(carousel, index, offset + 1)
+  gliding_edge_moves_by_at_most_one(carousel, rank, past)
+  gliding_edge_moves_by_at_most_one(carousel, rank + 1, past)
+}
+
+proof fn a_looping_item_follows_the_scroll(carousel: Carousel, index: Count, from: Int, to: Int) {
+  require carousel.loops, index < carousel.item_count, from <= to
+  require carousel.rests_passed(from, to) <= carousel.rank(index, from)
+  claim carousel.follows_the_scroll(index, from, to)
+  decreases to - from
+
+  if from < to {
+    prove carousel.rests_passed(from + 1, to) >= 0
+    a_unit_reaches_at_most_one_rest(carousel, from)
+    ranks_count_down(carousel, index, from, from + 1)
+    a_looping_item_moves_by_at_most_one(carousel, index, from)
+    a_looping_item_follows_the_scroll(carousel, index, from + 1, to)
+  }
+}
+
 // At rest, the items in the slots reach exactly across the pattern. Between rests, they and the
 // item after them reach at least that far.
 proof fn slots_span_the_pattern(carousel: Carousel, offset: Int) {
-  spec first = carousel.first_shown(carousel.stop_behind(offset))
+  spec stop = carousel.stop_behind(offset)
+  spec first = carousel.first_shown(stop)
   spec end = first + carousel.pattern.slot_count()
   spec reach = carousel.pattern.width() + carousel.pattern.gap
 
-  claim end <= carousel.item_count and carousel.edge(first, offset) <= 0
-  claim if end < carousel.item_count { carousel.edge(end + 1, offset) >= reach }
+  claim carousel.has_edge(first, stop) and carousel.has_edge(end, stop)
+  claim carousel.edge(first, offset) <= 0
+  claim if carousel.has_item(end, stop) { carousel.edge(end + 1, offset) >= reach }
   claim if carousel.rests_at(offset) {
     carousel.edge(first, offset) == 0 and carousel.edge(end, offset) == reach
   }
 
-  stop = carousel.stop_behind(offset)
+  a_rest_is_at_a_stop(carousel, offset)
   edge_is_between_its_rests(carousel, first, offset)
-  if end < carousel.item_count {
+  if carousel.has_item(end, stop) {
     // The item that's coming in gets no farther than the last slot.
     edge_is_between_its_rests(carousel, end + 1, offset)
     slots.slot_has_its_width(
@@ -171,34 +382,39 @@ proof fn slots_span_the_pattern(carousel: Carousel, offset: Int) {
   }
 }
 
-proof fn edge_is_between_its_rests(carousel: Carousel, index: Count, offset: Int) {
+proof fn edge_is_between_its_rests(carousel: Carousel, position: Int, offset: Int) {
   spec stop = carousel.stop_behind(offset)
-  claim carousel.resting_edge(index, min(stop + 1, carousel.last_stop()))
-    <= carousel.edge(index, offset)
-    <= carousel.resting_edge(index, stop)
 
-  if stop < carousel.last_stop() { travel_is_at_most_a_step(carousel, index, stop) }
+  require carousel.has_edge(position, stop)
+
+  claim carousel.resting_edge(position, min(stop + 1, carousel.end_stop()))
+    <= carousel.edge(position, offset)
+    <= carousel.resting_edge(position, stop)
+
+  if stop < carousel.end_stop() { travel_is_at_most_a_step(carousel, position, stop) }
 }
 
 proof fn only_items_near_the_slots_show(carousel: Carousel, index: Count, offset: Int) {
   require index < carousel.item_count
 
+  spec position = carousel.position_of(index, offset)
   spec first = carousel.first_shown(carousel.stop_behind(offset))
   spec end = first + carousel.pattern.slot_count()
-  claim first <= index <= end or carousel.item(index, offset) is none
+  claim first <= position <= end or carousel.item(index, offset) is none
 
   slots_span_the_pattern(carousel, offset)
-  if index < first { edges_are_in_order(carousel, offset, index + 1, first) }
-  if index > end { edges_are_in_order(carousel, offset, end + 1, index) }
+  if position < first { edges_are_in_order(carousel, offset, position + 1, first) }
+  if position > end { edges_are_in_order(carousel, offset, end + 1, position) }
 }
 
 proof fn only_whole_items_show_at_rest(carousel: Carousel, index: Count, offset: Int) {
   require index < carousel.item_count
 
+  spec position = carousel.position_of(index, offset)
   spec first = carousel.first_shown(carousel.stop_behind(offset))
   spec end = first + carousel.pattern.slot_count()
   claim if carousel.rests_at(offset) {
-    if first <= index < end {
+    if first <= position < end {
       carousel.item(index, offset) is some(item) and item.visible == item.frame
     } else {
       carousel.item(index, offset) is none
@@ -207,28 +423,29 @@ proof fn only_whole_items_show_at_rest(carousel: Carousel, index: Count, offset:
 
   // The outer slots touch the container's edges, so the order of the edges settles the rest.
   slots_span_the_pattern(carousel, offset)
-  if index < first {
-    edges_are_in_order(carousel, offset, index + 1, first)
+  if position < first {
+    edges_are_in_order(carousel, offset, position + 1, first)
   } else {
-    edges_are_in_order(carousel, offset, first, index)
+    edges_are_in_order(carousel, offset, first, position)
   }
 
-  if index < end {
-    edges_are_in_order(carousel, offset, index + 1, end)
+  if position < end {
+    edges_are_in_order(carousel, offset, position + 1, end)
   } else {
-    edges_are_in_order(carousel, offset, end, index)
+    edges_are_in_order(carousel, offset, end, position)
   }
 }
 
-proof fn only_slivers_reach_the_edges(carousel: Carousel, index: Count, stop: Count) {
-  require index < carousel.item_count, stop <= carousel.last_stop()
+proof fn only_slivers_reach_the_edges(carousel: Carousel, position: Int, stop: Count) {
+  require stop <= carousel.end_stop(),
+    -slots.limit <= position - carousel.first_shown(stop) < slots.limit
   require carousel.pattern.small_count == 2
 
   spec pattern = carousel.pattern
   spec shift = carousel.shift(stop)
-  spec slot = index - carousel.first_shown(stop)
-  spec left = carousel.resting_edge(index, stop)
-  spec right = carousel.resting_edge(index + 1, stop) - pattern.gap
+  spec slot = position - carousel.first_shown(stop)
+  spec left = carousel.resting_edge(position, stop)
+  spec right = carousel.resting_edge(position + 1, stop) - pattern.gap
   claim if 0 <= slot < pattern.slot_count() { left >= 0 and right <= carousel.container_width }
   claim if slot < min(shift, 1)
       or slot >= pattern.slot_count() - min(pattern.side_count() - shift, 1) {
@@ -238,51 +455,120 @@ proof fn only_slivers_reach_the_edges(carousel: Carousel, index: Count, stop: Co
   if 0 <= slot < pattern.slot_count() { slots.slots_lie_within_the_row(pattern, shift, slot) }
 }
 
-proof fn large_slots_show_whole_items(carousel: Carousel, index: Count, stop: Count) {
-  require stop <= carousel.last_stop(), stop <= index < stop + carousel.pattern.large_count
+proof fn just_the_large_slots_show_whole_items(carousel: Carousel, index: Count, rest: Int) {
+  require index < carousel.item_count
+  claim if carousel.rests_at(rest) {
+    carousel.shows_in_full(index, rest)
+      == carousel.is_large_at(index, rest.floor_div(carousel.step()))
+  }
 
+  if carousel.rests_at(rest) {
+    stop = carousel.stop_behind(rest)
+    shift = carousel.shift(stop)
+    slot = carousel.position_of(index, rest) - carousel.first_shown(stop)
+    a_rest_is_at_a_stop(carousel, rest)
+    positions_follow_the_ranks(carousel, index, rest)
+    only_whole_items_show_at_rest(carousel, index, rest)
+    slots.slots_are_in_order(carousel.pattern, shift, slot)
+    prove carousel.shows_in_full(index, rest)
+      == (shift <= slot < shift + carousel.pattern.large_count)
+    if carousel.loops {
+      remainder_moves(index + shift - rest.floor_div(carousel.step()), -shift, carousel.item_count)
+    }
+  }
+}
+
+// Adding less than the divisor adds as much to the remainder, unless that wraps around.
+proof fn remainder_moves(n: Int, added: Int, divisor: Int) {
+  require divisor > 0, -divisor <= added <= divisor
+
+  spec sum = n.floor_mod(divisor) + added
+  spec wraps = if sum < 0 { -1 } else if sum < divisor { 0 } else { 1 }
+  claim (n + added).floor_mod(divisor) == sum - wraps * divisor
+
+  floor_division_is_unique(n + added, divisor, n.floor_div(divisor) + wraps, sum - wraps * divisor)
+}
+
+// From any stop, the item's run of stops is here, or else there's none before the nearest runs.
+proof fn a_loop_shows_whole_items_in_runs(carousel: Carousel, index: Count, stop: Int) {
+  spec step = carousel.step()
+
+  require carousel.loops, index < carousel.item_count
+  require (stop * step).abs() <= far_offset + step
+
+  spec stops_ahead = (index - stop).floor_mod(carousel.item_count)
+  spec behind = stop + stops_ahead - carousel.item_count
+  spec ahead = stop + stops_ahead - carousel.pattern.large_count + 1
+  claim if stops_ahead < carousel.pattern.large_count {
+    carousel.rests_at(stop * step) and carousel.shows_in_full(index, stop * step)
+  } else {
+    carousel.rests_at(behind * step)
+      and carousel.shows_in_full(index, behind * step)
+      and carousel.rests_at(ahead * step)
+      and carousel.shows_in_full(index, ahead * step)
+  }
+
+  claim every rest: Int {
+    if stops_ahead >= carousel.pattern.large_count
+        and carousel.rests_at(rest)
+        and behind * step < rest < ahead * step {
+      not carousel.shows_in_full(index, rest)
+    }
+  } by {
+    if stops_ahead >= carousel.pattern.large_count
+        and carousel.rests_at(rest)
+        and behind * step < rest < ahead * step {
+      between = rest.floor_div(step)
+      prove behind < between < ahead
+      just_the_large_slots_show_whole_items(carousel, index, rest)
+      remainder_moves(index - stop, stop - between, carousel.item_count)
+    }
+  }
+
+  if stops_ahead < carousel.pattern.large_count {
+    what_a_stop_shows_in_full(carousel, index, stop)
+  } else {
+    what_a_stop_shows_in_full(carousel, index, behind)
+    what_a_stop_shows_in_full(carousel, index, ahead)
+    remainder_moves(index - stop, stop - behind, carousel.item_count)
+    remainder_moves(index - stop, stop - ahead, carousel.item_count)
+  }
+}
+
+proof fn what_a_stop_shows_in_full(carousel: Carousel, index: Count, stop: Int) {
   spec offset = stop * carousel.step()
+
+  require index < carousel.item_count, Int.min_value() <= offset <= Int.max_value()
+  require carousel.loops or 0 <= stop <= carousel.last_stop()
+
   claim carousel.rests_at(offset)
-  claim carousel.item(index, offset) is some(item)
-    and item.mask.width == carousel.pattern.large_width
+  claim carousel.shows_in_full(index, offset) == carousel.is_large_at(index, stop)
 
-  only_whole_items_show_at_rest(carousel, index, offset)
-  slots.slot_has_its_width(
-    carousel.pattern,
-    carousel.shift(stop),
-    index - carousel.first_shown(stop),
-  )
+  floor_division_is_unique(offset, carousel.step(), stop, 0)
+  just_the_large_slots_show_whole_items(carousel, index, offset)
 }
 
-proof fn only_large_slots_show_whole_items(carousel: Carousel, index: Count, offset: Int) {
-  spec stop = offset / carousel.step()
-  claim if carousel.rests_at(offset) and carousel.shows_in_full(index, offset) {
-    stop <= index < stop + carousel.pattern.large_count
-  }
-
-  if carousel.rests_at(offset) and index < carousel.item_count {
-    only_whole_items_show_at_rest(carousel, index, offset)
-    slots.slots_are_in_order(
-      carousel.pattern,
-      carousel.shift(stop),
-      index - carousel.first_shown(stop),
-    )
-  }
-}
-
-proof fn large_slots_start_at_the_stop(carousel: Carousel, stop: Count) {
-  require stop <= carousel.last_stop()
-
+proof fn large_slots_start_at_the_stop(carousel: Carousel, stop: Int) {
   spec offset = stop * carousel.step()
-  claim carousel.is_first_large(stop, offset)
 
-  prove every index in stop..stop + carousel.pattern.large_count {
-    carousel.shows_in_full(index, offset)
-  }
+  require Int.min_value() <= offset <= Int.max_value()
+  require carousel.loops or 0 <= stop <= carousel.last_stop()
+
+  spec first = carousel.index_at(stop)
+  claim carousel.is_first_large(first, offset)
 
   prove every index in 0..carousel.item_count {
-    if carousel.shows_in_full(index, offset) { stop <= index < stop + carousel.pattern.large_count }
+    carousel.shows_in_full(index, offset) == carousel.is_large_at(index, first)
   } by {
-    only_large_slots_show_whole_items(carousel, index, offset)
+    what_a_stop_shows_in_full(carousel, index, stop)
+    if carousel.loops {
+      count = carousel.item_count
+      floor_division_is_unique(
+        index - stop,
+        count,
+        (index - first).floor_div(count) - stop.floor_div(count),
+        (index - first).floor_mod(count),
+      )
+    }
   }
 }

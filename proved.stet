@@ -4,19 +4,35 @@
 part of carousel
 
 pub proof fn items_never_overlap(carousel: Carousel, offset: Int, earlier: Count, later: Count) {
-  require earlier < later < carousel.item_count
+  spec apart = carousel.rank(later, offset) - carousel.rank(earlier, offset)
+
+  require earlier < carousel.item_count, later < carousel.item_count, apart > 0
 
   claim carousel.frame(earlier, offset) is some(a)
     and carousel.frame(later, offset) is some(b)
     and b.x - (a.x + a.width) >= carousel.pattern.gap
-    and if later == earlier + 1 { b.x - (a.x + a.width) == carousel.pattern.gap }
+    and if apart == 1 { b.x - (a.x + a.width) == carousel.pattern.gap }
 
-  edges_are_in_order(carousel, offset, earlier + 1, later)
+  positions_follow_the_ranks(carousel, earlier, offset)
+  positions_follow_the_ranks(carousel, later, offset)
+  edges_are_in_order(
+    carousel,
+    offset,
+    carousel.position_of(earlier, offset) + 1,
+    carousel.position_of(later, offset),
+  )
 }
 
-// Scrolling forward moves both sides of an item to the left, and no farther than the scroll.
+// How many rests a looping strip reaches after one offset, up to and including another.
+spec fn Carousel.rests_passed(self, from: Int, to: Int) -> Int {
+  to.floor_div(@step()) - from.floor_div(@step())
+}
+
+// Scrolling forward moves both sides of an item to the left, and no farther than the scroll. In a
+// looping strip, that's until the rest at which it has left on the left.
 pub proof fn items_never_jump(carousel: Carousel, index: Count, from: Int, to: Int) {
   require index < carousel.item_count, from <= to
+  require not carousel.loops or carousel.rests_passed(from, to) <= carousel.rank(index, from)
 
   claim carousel.frame(index, from) is some(a)
     and carousel.frame(index, to) is some(b)
@@ -27,25 +43,54 @@ pub proof fn items_never_jump(carousel: Carousel, index: Count, from: Int, to: I
     0 <= a.content_x - b.content_x <= to - from
   }
 
-  edge_follows_the_scroll(carousel, index, from, to)
-  edge_follows_the_scroll(carousel, index + 1, from, to)
+  if carousel.loops {
+    a_looping_item_follows_the_scroll(carousel, index, from, to)
+  } else {
+    edge_follows_the_scroll(carousel, index, from, to)
+    edge_follows_the_scroll(carousel, index + 1, from, to)
+  }
 }
 
 // Between two rests, both sides of an item move steadily from one slot to the next, to within the
-// unit that's lost to rounding.
+// unit that's lost to rounding. A looping strip's leftmost item heads for a sliver's place beyond
+// the left edge.
 pub proof fn items_move_steadily(carousel: Carousel, index: Count, rest: Int, past: Int) {
-  require index < carousel.item_count, carousel.rests_at(rest), rest < carousel.max_offset()
-  require 0 <= past < carousel.step()
-
   spec step = carousel.step()
+
+  require index < carousel.item_count, carousel.rests_at(rest), 0 <= past < step
+  require rest + step <= if carousel.loops { Int.max_value() } else { carousel.max_offset() }
+
+  spec sliver = carousel.pattern.small_width
+  spec destination = if carousel.loops and carousel.rank(index, rest) == 0 {
+    some(Rect {
+      x: -sliver - carousel.pattern.gap,
+      y: 0,
+      width: sliver,
+      height: carousel.item_height,
+    })
+  } else {
+    carousel.frame(index, rest + step)
+  }
+
   claim carousel.frame(index, rest) is some(a)
     and carousel.frame(index, rest + past) is some(b)
-    and carousel.frame(index, rest + step) is some(c)
+    and destination is some(c)
     and a.x - b.x == (a.x - c.x) * past / step
     and (a.x + a.width) - (b.x + b.width) == ((a.x + a.width) - (c.x + c.width)) * past / step
 
-  edge_moves_steadily(carousel, index, rest / step, past)
-  edge_moves_steadily(carousel, index + 1, rest / step, past)
+  if carousel.loops {
+    stop = rest.floor_div(step)
+    floor_division_is_unique(rest, step, stop, 0)
+    floor_division_is_unique(rest + past, step, stop, past)
+    floor_division_is_unique(rest + step, step, stop + 1, 0)
+    ranks_count_down(carousel, index, rest, rest + step)
+    a_looping_frame_follows_from_its_rank(carousel, index, rest)
+    a_looping_frame_follows_from_its_rank(carousel, index, rest + past)
+    a_looping_frame_follows_from_its_rank(carousel, index, rest + step)
+  } else {
+    edge_moves_steadily(carousel, index, rest / step, past)
+    edge_moves_steadily(carousel, index + 1, rest / step, past)
+  }
 }
 
 // How far the item after the first large one moves, from the nth rest to the next.
@@ -99,29 +144,32 @@ pub proof fn items_slide_in_and_out_as_slivers(carousel: Carousel, index: Count,
 
   // Either the item is a sliver at the stops on both sides, or it's inside the container at both.
   stop = carousel.stop_behind(offset)
-  next = min(stop + 1, carousel.last_stop())
-  only_slivers_reach_the_edges(carousel, index, stop)
-  only_slivers_reach_the_edges(carousel, index, next)
+  next = min(stop + 1, carousel.end_stop())
+  position = carousel.position_of(index, offset)
+  only_slivers_reach_the_edges(carousel, position, stop)
+  only_slivers_reach_the_edges(carousel, position, next)
 
   // And each of its sides stays between where it is at those two stops.
-  edge_is_between_its_rests(carousel, index, offset)
-  edge_is_between_its_rests(carousel, index + 1, offset)
+  edge_is_between_its_rests(carousel, position, offset)
+  edge_is_between_its_rests(carousel, position + 1, offset)
 }
 
 // If the first item is hidden, a sliver rests at the left edge, and likewise for the last item and
-// the right edge. A pattern with one sliver only hints on the right.
+// the right edge. A looping strip always hints at both, and a pattern with one sliver only on the
+// right.
 pub proof fn slivers_hint_at_hidden_items(carousel: Carousel, offset: Int) {
   require carousel.rests_at(offset)
 
   spec sliver = carousel.pattern.small_width
-  claim if carousel.pattern.small_count == 2 and carousel.item(0, offset) is none {
+  claim if carousel.pattern.small_count == 2
+      and (carousel.loops or carousel.item(0, offset) is none) {
     any index in 0..carousel.item_count {
       carousel.frame(index, offset) is some(frame) and frame.width == sliver and frame.x == 0
     }
   }
 
   claim if carousel.pattern.small_count >= 1
-      and carousel.item(carousel.item_count - 1, offset) is none {
+      and (carousel.loops or carousel.item(carousel.item_count - 1, offset) is none) {
     any index in 0..carousel.item_count {
       carousel.frame(index, offset) is some(frame)
         and frame.width == sliver
@@ -141,36 +189,56 @@ pub proof fn slivers_hint_at_hidden_items(carousel: Carousel, offset: Int) {
   slots.slot_has_its_width(carousel.pattern, carousel.shift(stop), 0)
   slots.slot_has_its_width(carousel.pattern, carousel.shift(stop), last - first)
   prove every index in 0..carousel.item_count {
-    (carousel.item(index, offset) is not none) == (first <= index <= last)
+    (carousel.item(index, offset) is not none)
+      == (first <= carousel.position_of(index, offset) <= last)
   } by {
     only_whole_items_show_at_rest(carousel, index, offset)
   }
 
   // The hints are the items in the first and last slots.
-  prove if carousel.frame(first, offset) is some(frame) { frame.x == 0 }
-  prove if carousel.frame(last, offset) is some(frame) {
+  a_rest_is_at_a_stop(carousel, offset)
+  if carousel.loops {
+    each_position_has_an_item(carousel, first, offset)
+    each_position_has_an_item(carousel, last, offset)
+  }
+
+  prove if carousel.frame(carousel.index_at(first), offset) is some(frame) { frame.x == 0 }
+  prove if carousel.frame(carousel.index_at(last), offset) is some(frame) {
     frame.x + frame.width == carousel.pattern.width()
   }
 }
 
 // Which items show at the nth rest, and how wide each item is there, whether or not it shows.
-pub proof fn items_rest_in_the_order_of_the_slots(carousel: Carousel, n: Count, index: Count) {
-  require carousel.rests_at(n * carousel.step()), index < carousel.item_count
+pub proof fn items_rest_in_the_order_of_the_slots(carousel: Carousel, n: Int, index: Count) {
+  spec offset = n * carousel.step()
+
+  require Int.min_value() <= offset <= Int.max_value()
+  require carousel.rests_at(offset), index < carousel.item_count
 
   // Two slivers usually rest one at each edge, with half of the medium slots on the left, rounded
   // down. Otherwise the large slots usually come first. Side slots only cross for lack of items.
   spec pattern = carousel.pattern
   spec usually_before = if pattern.small_count == 2 { 1 + pattern.medium_count / 2 } else { 0 }
-  spec before = max(min(usually_before, n), n + pattern.slot_count() - carousel.item_count)
-  spec slot = index - n + before
-  spec offset = n * carousel.step()
+  spec before = if carousel.loops {
+    usually_before
+  } else {
+    max(min(usually_before, n), n + pattern.slot_count() - carousel.item_count)
+  }
+
+  spec slot = if carousel.loops {
+    (index - n + before).floor_mod(carousel.item_count)
+  } else {
+    index - n + before
+  }
 
   claim (carousel.item(index, offset) is not none) == (0 <= slot < pattern.slot_count())
   claim carousel.frame(index, offset) is some(frame)
     and frame.width == pattern.slot_width(before, slot)
     and if slot == 0 { frame.x == 0 }
 
-  index_splits(n, 0, carousel.step())
+  floor_division_is_unique(offset, carousel.step(), n, 0)
+  a_rest_is_at_a_stop(carousel, offset)
+  positions_follow_the_ranks(carousel, index, offset)
   only_whole_items_show_at_rest(carousel, index, offset)
   slots.slots_are_in_order(pattern, before, slot)
 }
@@ -183,31 +251,39 @@ pub proof fn no_item_rests_between_wider_ones(
   middle: Count,
   right: Count,
 ) {
-  require carousel.rests_at(offset), left < middle < right < carousel.item_count
+  require carousel.rests_at(offset), max(left, max(middle, right)) < carousel.item_count
+  require carousel.rank(left, offset) < carousel.rank(middle, offset) < carousel.rank(right, offset)
 
   claim carousel.frame(left, offset) is some(a)
     and carousel.frame(middle, offset) is some(b)
     and carousel.frame(right, offset) is some(c)
     and b.width >= min(a.width, c.width) - carousel.pattern.medium_extra
 
-  n = offset / carousel.step()
+  n = offset.floor_div(carousel.step())
   items_rest_in_the_order_of_the_slots(carousel, n, left)
   items_rest_in_the_order_of_the_slots(carousel, n, middle)
   items_rest_in_the_order_of_the_slots(carousel, n, right)
 }
 
+// Whether an item is in a large slot at a stop, which in a looping strip may be in any lap.
+spec fn Carousel.is_large_at(self, index: Int, stop: Int) -> Bool {
+  0
+    <= (if @loops { (index - stop).floor_mod(@item_count) } else { index - stop })
+    < @pattern.large_count
+}
+
 // Whether the large slots hold this item and the ones that follow it, and no other is at full size.
 spec fn Carousel.is_first_large(self, first: Int, offset: Int) -> Bool {
-  every index in 0..@item_count {
-    @shows_in_full(index, offset) == (first <= index < first + @pattern.large_count)
-  }
+  every index in 0..@item_count { @shows_in_full(index, offset) == @is_large_at(index, first) }
 }
 
 pub proof fn resizing_keeps_the_place(strip: Carousel, resized: Carousel, offset: Int) {
-  spec place = strip.nearest_rest(offset) / strip.step()
+  spec stop = strip.nearest_rest(offset) / strip.step()
+  spec place = if strip.loops { stop.floor_mod(strip.item_count) } else { stop }
   spec rest = resized.rest_after_resize(strip, offset)
   claim strip.is_first_large(place, strip.nearest_rest(offset))
-  claim if place + resized.pattern.large_count <= resized.item_count {
+  claim if place + (if resized.loops { 1 } else { resized.pattern.large_count })
+      <= resized.item_count {
     resized.is_first_large(place, rest)
   } else {
     rest == resized.max_offset()
@@ -217,10 +293,13 @@ pub proof fn resizing_keeps_the_place(strip: Carousel, resized: Carousel, offset
   claim if strip.item_count > 0 { place < strip.item_count }
   claim if place < resized.item_count { resized.shows_in_full(place, rest) }
 
-  stop = strip.nearest_stop(offset)
-  index_splits(stop, 0, strip.step())
+  floor_division_is_unique(strip.nearest_rest(offset), strip.step(), strip.nearest_stop(offset), 0)
+  prove stop == strip.nearest_stop(offset)
   large_slots_start_at_the_stop(strip, stop)
-  large_slots_start_at_the_stop(resized, min(stop, resized.last_stop()))
+  large_slots_start_at_the_stop(resized, min(place, resized.last_stop()))
+  if resized.loops and resized.step() == strip.step() {
+    large_slots_start_at_the_stop(resized, stop)
+  }
 }
 
 pub proof fn resizing_around_the_same_large_slots_moves_nothing(
@@ -231,7 +310,8 @@ pub proof fn resizing_around_the_same_large_slots_moves_nothing(
   require strip.item_count == resized.item_count, strip.pattern.gap == resized.pattern.gap
   require strip.pattern.large_count == resized.pattern.large_count
   require strip.pattern.large_width == resized.pattern.large_width
-  require strip.rests_at(offset)
+  require strip.loops == resized.loops
+  require strip.rests_at(offset), strip.brought_near(offset) == offset
 
   claim resized.rest_after_resize(strip, offset) == offset
 }
