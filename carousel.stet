@@ -76,6 +76,15 @@ pub fn Carousel.new(options: Options) -> Carousel fails InvalidOptions {
       and result.pattern.gap == options.gap
   }
 
+  // It loops if it's asked to and has more items than slots, and then it's always filled.
+  claim if succeeds {
+    if options.loops and options.item_count > result.pattern.slot_count() {
+      result.lap() == options.item_count * result.step() and result.is_filled()
+    } else {
+      result.lap() is none
+    }
+  }
+
   // Items that would span the container at the preferred large width are enough to fill it.
   spec span = options.item_count * options.large_width + (options.item_count - 1) * options.gap
   claim if succeeds { result.is_filled() == (span >= options.container_width) }
@@ -233,6 +242,14 @@ pub fn Carousel.visible_items(self, offset: Int) -> List<Item> {
     if @item(index, offset) is some(item) { result.has(item) }
   }
 
+  // No item is in view twice, and each is wholly to the left of those after it.
+  claim every later in 0..result.size {
+    every earlier in 0..later {
+      result[earlier].index != result[later].index
+        and result[earlier].frame.x + result[earlier].frame.width <= result[later].frame.x
+    }
+  }
+
   // At rest, nothing is cut off, and the widths and gaps add up to the container's width.
   spec is_resting_full = @is_filled() and @rests_at(offset)
   claim if is_resting_full {
@@ -263,6 +280,14 @@ pub fn Carousel.visible_items(self, offset: Int) -> List<Item> {
 
     invariant every i in 1..items.size {
       @rank(items[i - 1].index, offset) < @rank(items[i].index, offset)
+    }
+
+    invariant every item in items { item.frame.x + item.frame.width <= @edge(position, offset) }
+    invariant every later in 0..items.size {
+      every earlier in 0..later {
+        items[earlier].index != items[later].index
+          and items[earlier].frame.x + items[earlier].frame.width <= items[later].frame.x
+      }
     }
 
     invariant every done in 0..@item_count {
@@ -351,6 +376,7 @@ pub fn Carousel.max_offset(self) -> Int { @last_stop() * @step() }
 pub fn Carousel.resting_offsets(self) -> List<Int> {
   claim every stop, offset in result { offset == stop * @step() and @rests_at(offset) }
   claim result.last() == @max_offset()
+  claim if @loops { result.size == @item_count }
 
   List.filled_by(@last_stop() + 1, stop => stop * @step())
 }
@@ -451,6 +477,12 @@ fn Carousel.looping_rest_for(self, index: Count, from: Int) -> Int {
 // The item that the strip is at, as for page dots. That's the first large one at the nearest rest,
 // or none if there are no items.
 pub fn Carousel.current_index(self, offset: Int) -> Int? {
+  claim (result is none) == (@item_count == 0)
+  claim if result is some(index) {
+    0 <= index < @item_count and @is_first_large(index, @nearest_rest(offset))
+  }
+
+  proof large_slots_start_at_the_stop(self, @nearest_stop(offset))
   if @item_count == 0 { none } else { @index_at(@nearest_stop(offset)) }
 }
 
@@ -460,7 +492,13 @@ pub fn Carousel.current_index(self, offset: Int) -> Int? {
 pub fn Carousel.rest_after_resize(self, previous: Carousel, offset: Int) -> Int {
   claim @rests_at(result)
 
-  // With the same rests as before, a looping strip stays in its lap.
+  // With the same rests as before, a looping strip stays in its lap. Any other goes to the first.
+  claim if @lap() is not none and @lap() == previous.lap() and @step() == previous.step() {
+    result == previous.nearest_rest(offset)
+  } else {
+    result == min((previous.current_index(offset) else 0) * @step(), @max_offset())
+  }
+
   if @loops
       and previous.loops
       and @item_count == previous.item_count

@@ -315,3 +315,127 @@ pub proof fn resizing_around_the_same_large_slots_moves_nothing(
 
   claim resized.rest_after_resize(strip, offset) == offset
 }
+
+// Asking to loop never changes the pattern, and changes nothing at all if the strip can't loop.
+pub proof fn looping_keeps_the_pattern(options: Options) {
+  require options.is_valid()
+
+  spec plain = Options { ..options, loops: false }
+  claim Carousel(options).pattern == Carousel(plain).pattern
+  claim if Carousel(options).lap() is none { Carousel(options) == Carousel(plain) }
+}
+
+pub proof fn every_lap_shows_the_same(carousel: Carousel, index: Int, a: Int, b: Int, laps: Int) {
+  require carousel.lap() is some(lap) and b == a + laps * lap
+
+  claim carousel.frame(index, a) == carousel.frame(index, b)
+  claim carousel.item(index, a) == carousel.item(index, b)
+
+  lap = carousel.item_count * carousel.step()
+  floor_division_is_unique(b, lap, a.floor_div(lap) + laps, a.floor_mod(lap))
+}
+
+// Whatever the ranks are, no two items share any space.
+pub proof fn any_two_items_are_apart(carousel: Carousel, offset: Int, one: Count, other: Count) {
+  require one < other < carousel.item_count
+
+  claim carousel.frame(one, offset) is some(a)
+    and carousel.frame(other, offset) is some(b)
+    and max(b.x - (a.x + a.width), a.x - (b.x + b.width)) >= carousel.pattern.gap
+
+  positions_follow_the_ranks(carousel, one, offset)
+  positions_follow_the_ranks(carousel, other, offset)
+  if carousel.rank(one, offset) < carousel.rank(other, offset) {
+    items_never_overlap(carousel, offset, one, other)
+  } else {
+    items_never_overlap(carousel, offset, other, one)
+  }
+}
+
+// There's no exception for what's in view, even at the seam. A unit of scrolling moves an item by
+// at most a unit, and shows or hides at most a unit of one that comes or goes.
+pub proof fn nothing_in_view_jumps(carousel: Carousel, index: Count, offset: Int) {
+  require index < carousel.item_count, offset < Int.max_value()
+
+  spec before = carousel.item(index, offset)
+  spec after = carousel.item(index, offset + 1)
+  claim if before is some(a) and after is some(b) {
+    0 <= a.frame.x - b.frame.x <= 1
+      and 0 <= (a.frame.x + a.frame.width) - (b.frame.x + b.frame.width) <= 1
+      and 0 <= a.content_x - b.content_x <= 1
+  }
+
+  claim if before is some(a) and after is none { a.visible.x == 0 and a.visible.width == 1 }
+  claim if before is none and after is some(b) { b.visible.x == carousel.container_width - 1 }
+
+  if carousel.loops and carousel.rests_passed(offset, offset + 1) > carousel.rank(index, offset) {
+    a_unit_reaches_at_most_one_rest(carousel, offset)
+    the_item_that_has_left_joins_the_queue(carousel, index, offset + 1)
+  } else {
+    items_never_jump(carousel, index, offset, offset + 1)
+  }
+}
+
+// The one jump. A unit before a rest, the leftmost item is within a unit of a sliver's place beyond
+// the left edge. At the rest it's hidden, and last in the queue.
+pub proof fn the_item_that_has_left_joins_the_queue(carousel: Carousel, index: Count, rest: Int) {
+  require carousel.loops, carousel.rests_at(rest), rest > Int.min_value()
+  require index < carousel.item_count, carousel.rank(index, rest - 1) == 0
+
+  claim carousel.frame(index, rest - 1) is some(frame)
+    and 0 <= frame.x + frame.width + carousel.pattern.gap <= 1
+  claim carousel.item(index, rest) is none and carousel.rank(index, rest) == carousel.item_count - 1
+
+  step = carousel.step()
+  floor_division_is_unique(rest - 1, step, rest.floor_div(step) - 1, step - 1)
+  ranks_count_down(carousel, index, rest - 1, rest)
+  a_looping_frame_follows_from_its_rank(carousel, index, rest - 1)
+  gliding_edge_moves_by_at_most_one(carousel, 1, step - 1)
+  positions_follow_the_ranks(carousel, index, rest)
+  only_whole_items_show_at_rest(carousel, index, rest)
+}
+
+pub proof fn hidden_items_wait_as_slivers_on_the_right(
+  carousel: Carousel,
+  index: Count,
+  rest: Int,
+) {
+  require carousel.loops, carousel.rests_at(rest), index < carousel.item_count
+  require carousel.item(index, rest) is none
+
+  spec pattern = carousel.pattern
+  spec ahead = carousel.rank(index, rest) - pattern.slot_count()
+  claim ahead >= 0
+  claim carousel.frame(index, rest) is some(frame)
+    and frame.width == pattern.small_width
+    and frame.x
+      == carousel.container_width + pattern.gap + ahead * (pattern.small_width + pattern.gap)
+
+  positions_follow_the_ranks(carousel, index, rest)
+  only_whole_items_show_at_rest(carousel, index, rest)
+  a_looping_frame_follows_from_its_rank(carousel, index, rest)
+}
+
+// With no ends, there are no short steps: the item that becomes the first large one always moves
+// as far as the scroll.
+pub proof fn a_loop_keeps_up_with_the_scroll(carousel: Carousel, rest: Int) {
+  spec step = carousel.step()
+
+  require carousel.loops, carousel.rests_at(rest), rest + step <= Int.max_value()
+
+  spec index = (rest / step + 1).floor_mod(carousel.item_count)
+  claim carousel.frame(index, rest) is some(a)
+    and carousel.frame(index, rest + step) is some(b)
+    and a.x - b.x == step
+
+  stop = rest / step
+  count = carousel.item_count
+  shift = carousel.pattern.usual_shift()
+  floor_division_is_unique(rest, step, stop, 0)
+  floor_division_is_unique(rest + step, step, stop + 1, 0)
+  floor_division_is_unique(index + shift - stop, count, -(stop + 1).floor_div(count), shift + 1)
+  ranks_count_down(carousel, index, rest, rest + step)
+  a_looping_frame_follows_from_its_rank(carousel, index, rest)
+  a_looping_frame_follows_from_its_rank(carousel, index, rest + step)
+  slots.slot_has_its_width(carousel.pattern, shift, shift)
+}
