@@ -352,12 +352,19 @@ pub fn Carousel.frame(self, index: Int, offset: Int) -> Rect? {
   claim (result is not none) == (0 <= index < @item_count)
   claim if result is some(frame) { @pattern.small_width <= frame.width <= @pattern.large_width }
   claim if result is some(frame) { frame.y == 0 and frame.height == @item_height }
+  claim if result is some(frame) {
+    position = @position_of(index, offset)
+    frame.x == @edge(position, offset)
+      and frame.x + frame.width + @pattern.gap == @edge(position + 1, offset)
+  }
 
   if not 0 <= index < @item_count { return none }
-  position = @position_of(index, offset)
+  scroll = @scroll(offset)
+  position = @position_at(index, scroll.stop)
   proof width_is_between_the_sizes(self, position, offset)
-  x = @edge(position, offset)
-  Rect { x, y: 0, width: @edge(position + 1, offset) - @pattern.gap - x, height: @item_height }
+  x = @moving_edge(position, scroll)
+  width = @moving_edge(position + 1, scroll) - @pattern.gap - x
+  Rect { x, y: 0, width, height: @item_height }
 }
 
 // The distance from one resting offset to the next.
@@ -402,8 +409,11 @@ pub fn Carousel.next_rest(self, offset: Int) -> Int {
     if @rests_at(rest) and rest > from { result <= rest }
   }
 
-  stop = @search_start(offset).floor_div(@step()) + 1
-  (if @loops { stop } else { min(stop, @last_stop()) }) * @step()
+  if @loops {
+    return (@search_start(offset).floor_div(@step()) + 1) * @step()
+  }
+
+  min(@stop_behind(offset) + 1, @last_stop()) * @step()
 }
 
 // The last resting offset before this offset, or the strip's start if there's none.
@@ -415,8 +425,11 @@ pub fn Carousel.previous_rest(self, offset: Int) -> Int {
     if @rests_at(rest) and rest < from { result >= rest }
   }
 
-  stop = (@search_start(offset) - 1).floor_div(@step())
-  (if @loops { stop } else { max(stop, 0) }) * @step()
+  if @loops {
+    return (@search_start(offset) - 1).floor_div(@step()) * @step()
+  }
+
+  max(@within_strip(offset) - 1, 0) / @step() * @step()
 }
 
 // The resting offset nearest to `from` at which an item is at full size. A tie goes to the later
@@ -524,13 +537,17 @@ fn Carousel.stop_behind(self, offset: Int) -> Count {
 
 // In a looping strip, this may be in any lap.
 fn Carousel.nearest_stop(self, offset: Int) -> Int {
-  (@search_start(offset) + @step() / 2).floor_div(@step())
+  if @loops {
+    return (@search_start(offset) + @step() / 2).floor_div(@step())
+  }
+
+  (@within_strip(offset) + @step() / 2) / @step()
 }
 
-// The offset that rests are found from. Callers animate to a rest, so it stays in its lap if it
-// can.
+// The offset that a loop's rests are found from. Callers animate to a rest, so it stays in its lap
+// if it can.
 fn Carousel.search_start(self, offset: Int) -> Int {
-  if @loops and -far_offset <= offset <= far_offset { offset } else { @within_strip(offset) }
+  if -far_offset <= offset <= far_offset { offset } else { @within_strip(offset) }
 }
 
 // The offset that shows the same, between the strip's ends or in its first lap.
@@ -540,9 +557,9 @@ fn Carousel.within_strip(self, offset: Int) -> Int {
 
 // Items are laid out in the order of their positions. An item's position is its index, but in a
 // looping strip it's moved by a lap if need be, so that hidden items queue up on the right.
-fn Carousel.position_of(self, index: Count, offset: Int) -> Int {
+fn Carousel.position_at(self, index: Count, stop: Count) -> Int {
   if not @loops { return index }
-  first = @first_shown(@stop_behind(offset))
+  first = @first_shown(stop)
   first + (index - first).floor_mod(@item_count)
 }
 
@@ -550,26 +567,40 @@ fn Carousel.index_at(self, position: Int) -> Int {
   if @loops { position.floor_mod(@item_count) } else { position }
 }
 
-// An item's left edge, which moves steadily from its place at one stop to its place at the next.
-// Edges are rounded and widths follow from them, so that rounding never changes a gap.
-fn Carousel.edge(self, position: Int, offset: Int) -> Int {
-  proved require @has_edge(position, @stop_behind(offset))
-
-  stop = @stop_behind(offset)
-  past_stop = @within_strip(offset) % @step()
-
-  from = @resting_edge(position, stop)
-  if past_stop == 0 { return from }
-  proof travel_is_at_most_a_step(self, position, stop)
-  travel = from - @resting_edge(position, stop + 1)
-  from - travel * past_stop / @step()
+// How far the strip has scrolled, and the pattern's shift at the stops on either side. It's worked
+// out once for both of an item's edges.
+data Scroll {
+  stop: Count,
+  past_stop: Int where 0 <= it < 2 * slots.limit,
+  shift: Count,
+  next_shift: Count,
 }
 
-fn Carousel.resting_edge(self, position: Int, stop: Count) -> Int {
-  require @loops or stop <= @last_stop()
-  proved require -slots.limit <= position - @first_shown(stop) <= slots.limit
+inline fn Carousel.scroll(self, offset: Int) -> Scroll {
+  scrolled = @within_strip(offset)
+  stop = scrolled / @step()
+  Scroll {
+    stop,
+    past_stop: scrolled % @step(),
+    shift: @shift(stop),
+    next_shift: @shift(min(stop + 1, @last_stop())),
+  }
+}
 
-  @pattern.edge(@shift(stop), position - @first_shown(stop))
+// An item's left edge, which moves steadily from its place at one stop to its place at the next.
+// Edges are rounded and widths follow from them, so that rounding never changes a gap.
+fn Carousel.moving_edge(self, position: Int, scroll: Scroll) -> Int {
+  proved require @is_scroll(scroll), @has_edge(position, scroll.stop)
+
+  from = @pattern.edge(scroll.shift, position - scroll.stop + scroll.shift)
+  if scroll.past_stop == 0 { return from }
+  proof travel_is_at_most_a_step(self, position, scroll.stop)
+  to = @pattern.edge(scroll.next_shift, position - (scroll.stop + 1) + scroll.next_shift)
+  prove from == @resting_edge(position, scroll.stop)
+    and to == @resting_edge(position, scroll.stop + 1)
+  travel = from - to
+  prove 0 <= travel <= @step()
+  from - travel * scroll.past_stop / @step()
 }
 
 // The position of the item that's in slot 0 at a stop.

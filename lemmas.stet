@@ -7,6 +7,31 @@ spec fn Carousel.end_stop(self) -> Int {
   if @loops { @item_count } else { @last_stop() }
 }
 
+spec fn Carousel.position_of(self, index: Count, offset: Int) -> Int {
+  @position_at(index, @stop_behind(offset))
+}
+
+// What moving_edge gives for an offset, in terms of the edges at rest.
+spec fn Carousel.edge(self, position: Int, offset: Int) -> Int {
+  stop = @stop_behind(offset)
+  past_stop = @within_strip(offset) % @step()
+  from = @resting_edge(position, stop)
+  if past_stop == 0 { return from }
+  from - (from - @resting_edge(position, stop + 1)) * past_stop / @step()
+}
+
+spec fn Carousel.resting_edge(self, position: Int, stop: Count) -> Int {
+  @pattern.edge(@shift(stop), position - @first_shown(stop))
+}
+
+// Whether some offset could lead to this scroll.
+spec fn Carousel.is_scroll(self, scroll: Scroll) -> Bool {
+  scroll.stop <= @last_stop()
+    and (scroll.past_stop == 0 or (scroll.stop < @end_stop() and 0 < scroll.past_stop < @step()))
+    and scroll.shift == @shift(scroll.stop)
+    and scroll.next_shift == @shift(min(scroll.stop + 1, @last_stop()))
+}
+
 // The position of the leftmost item, from a stop until the next.
 spec fn Carousel.first_position(self, stop: Count) -> Int {
   if @loops { @first_shown(stop) } else { 0 }
@@ -129,6 +154,8 @@ proof fn a_step_moves_by_the_slot_that_crosses(carousel: Carousel, stop: Count) 
 
   an_item_rests_at_its_edge(carousel, stop + 1, stop)
   an_item_rests_at_its_edge(carousel, stop + 1, stop + 1)
+  prove carousel.move_after(stop)
+    == carousel.resting_edge(stop + 1, stop) - carousel.resting_edge(stop + 1, stop + 1)
 }
 
 proof fn an_item_rests_at_its_edge(carousel: Carousel, index: Count, stop: Count) {

@@ -149,6 +149,12 @@ internal proof fn slots_lie_within_the_row(pattern: Pattern, shift: Count, slot:
   claim pattern.edge(shift, slot + 1) - pattern.gap <= pattern.width()
 }
 
+internal proof fn hidden_slots_are_slivers(pattern: Pattern, shift: Count, beyond: Count) {
+  require pattern.slot_count() + beyond <= limit, shift <= pattern.side_count()
+  claim pattern.edge(shift, pattern.slot_count() + beyond)
+    == pattern.width() + pattern.gap + beyond * (pattern.small_width + pattern.gap)
+}
+
 internal proof fn shifting_moves_edges_left(pattern: Pattern, shift: Count, slot: Int) {
   require -limit <= slot <= limit, shift < pattern.side_count() <= limit
   claim 0 <= pattern.edge(shift, slot) - pattern.edge(shift + 1, slot) <= pattern.large_width

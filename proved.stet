@@ -87,6 +87,16 @@ pub proof fn items_move_steadily(carousel: Carousel, index: Count, rest: Int, pa
     a_looping_frame_follows_from_its_rank(carousel, index, rest)
     a_looping_frame_follows_from_its_rank(carousel, index, rest + past)
     a_looping_frame_follows_from_its_rank(carousel, index, rest + step)
+
+    // The item sets out from the slot of its rank, and heads for the one before.
+    rank = carousel.rank(index, rest)
+    pattern = carousel.pattern
+    prove carousel.frame(index, rest) is some(a)
+      and a.x == pattern.edge(pattern.usual_shift(), rank)
+      and a.x + a.width + pattern.gap == pattern.edge(pattern.usual_shift(), rank + 1)
+      and destination is some(c)
+      and c.x == pattern.edge(pattern.usual_shift(), rank - 1)
+      and c.x + c.width + pattern.gap == a.x
   } else {
     edge_moves_steadily(carousel, index, rest / step, past)
     edge_moves_steadily(carousel, index + 1, rest / step, past)
@@ -414,6 +424,9 @@ pub proof fn hidden_items_wait_as_slivers_on_the_right(
   positions_follow_the_ranks(carousel, index, rest)
   only_whole_items_show_at_rest(carousel, index, rest)
   a_looping_frame_follows_from_its_rank(carousel, index, rest)
+  prove carousel.gliding_edge(pattern.slot_count() + ahead, 0)
+    == pattern.edge(pattern.usual_shift(), pattern.slot_count() + ahead)
+  slots.hidden_slots_are_slivers(pattern, pattern.usual_shift(), ahead)
 }
 
 // With no ends, there are no short steps: the item that becomes the first large one always moves
