@@ -51,10 +51,12 @@ Lengths are whole numbers in any unit, so that they add up exactly. For motion f
 | `nearest_rest(offset)` | Where to settle after a drag |
 | `next_rest(offset)`, `previous_rest(offset)` | Where a flick or an arrow key leads |
 | `rest_for(index, from: offset)` | The nearest rest with that item at full size |
+| `current_index(offset)` | The picture that the strip is at, for page dots. That's the first large one at the nearest rest, or none if there are no items |
+| `lap()` | The length of a lap, or none if the strip doesn't loop |
 | `rest_after_resize(previous, offset)` | The rest that keeps the user's place, when this carousel replaces `previous` |
 | `pattern` | How many slots there are of each size, and their widths |
 
-An offset beyond an end is taken as that end. The two lists take time in proportion to their length, and everything else takes constant time.
+An offset beyond an end is taken as that end, unless the strip loops. The two lists take time in proportion to their length, and everything else takes constant time.
 
 The lists have no limit. `resting_offsets()` takes 8 bytes of memory for each rest, and there's about one rest for each item, so a billion items would need 8 GB. With a huge count, work the rests out from `step()` and `max_offset()` instead.
 
@@ -68,40 +70,70 @@ The large width gives way instead. With widths of 120 and 56 and a gap of 8, a c
 - one in which every item has a large or medium slot, since the items only just overflow and there's nothing to miss;
 - one with more slots, counting slivers, than the difference between its large width and a sliver.
 
-After a resize, make a new Carousel, and keep the user's place with `offset = resized.rest_after_resize(strip, offset)`. The place is the first large picture at `strip.nearest_rest(offset)`, and it's the first large one afterward too. If too few pictures follow it for that, the strip takes its last rest, and that's the place from then on.
+After a resize, make a new Carousel, and keep the user's place with `offset = resized.rest_after_resize(strip, offset)`. The place is the picture `strip.current_index(offset)`, and it's the first large one afterward too. If too few pictures follow it for that, the strip takes its last rest, and that's the place from then on.
+
+## Looping
+With `loops: true` in the options, the first picture follows the last, in both directions. It's off by default, and never changes the pattern. The strip only loops if it has more items than slots, counting slivers. Otherwise a picture would have to show twice, so every answer is as with the option off, and `lap()` is none. A *lap* is the item count times `step()`.
+
+    offset -208   [6] [     7     ] [  0  ] [1]
+    offset 0      [7] [     0     ] [  1  ] [2]
+    offset 1456   [6] [     7     ] [  0  ] [1]
+
+What it shows:
+- It has no ends. Every offset counts, including negative ones, and the first lap starts at 0.
+- Every multiple of `step()` is a rest. At `k * step()`, the first large picture is k modulo the item count.
+- The slots never leave their usual places. Everything is sized, moved, rounded and masked as in the middle of a long strip that has ends.
+- Pictures keep their own indexes, and `visible_items` lists them from left to right.
+- Hidden pictures wait in order, as slivers, beyond the right edge. One that leaves on the left joins the back of that queue when the strip reaches the rest at which it's gone, and scrolling back reverses that. That's the only jump.
+
+Where it rests:
+- Each answer is near the offset that you gave, in whatever lap, so you can animate to it. `nearest_rest`, `next_rest` and `previous_rest` go on past both ends, and `rest_for` takes the shorter way around. Ties go to the greater offset.
+- So that nothing overflows, an offset more than 4,000,000,000,000,000,000 from zero is first moved by whole laps into the first lap.
+- `resting_offsets()` has the first lap's rests, one for each picture, and `max_offset()` is the last of those.
+
+A resize keeps the picture that the old carousel was at, though it may start or stop the looping, and that may change the offset.
+- If both loop, with the same item count and `step()`, the answer is the old one's nearest rest, in whatever lap.
+- Otherwise, if the new one loops, it's the rest in the first lap where that picture is the first large one, or that lap's last rest if the picture is gone.
+- If the new one doesn't loop, the picture is placed as in any strip with ends.
 
 ## The demo
-demo/main.stet draws the strip at a series of offsets. Its arguments are the container's width and the item count.
+demo/main.stet draws the strip at a series of offsets. Its arguments are the container's width, the item count and, to draw a lap of a looping strip, the word `loop`.
 
     stet build demo/main.stet -o tmp/demo
     tmp/demo 600 7 > tmp/strip.svg
+    tmp/demo 600 7 loop > tmp/loop.svg
 
 ## What's proved
-These hold for all valid options and every offset. The claims are in carousel.stet and proved.stet, and use some terms that pattern.stet defines.
+These hold for all valid options and every offset, whether or not the strip loops. In a loop, "nearest" and "next" are measured after a very far offset has been moved into the first lap. The claims are in carousel.stet and proved.stet, and use some terms that pattern.stet and lemmas.stet define.
 - At every rest, the visible items' widths and gaps add up exactly to the container's width, and none is cut off. That needs enough items to span the container at the preferred large width. Fewer all keep that width, and don't scroll.
 - Every item, including the first and the last, has a rest where all of its content shows, and `rest_for` returns the nearest one, or the later of two that are as near.
 - The large width is at least the preferred medium width, or the container's if that's less. The one exception is where the slivers that there's room for leave less than that. Then one large slot takes all that's left, which is never under the least large width.
 - Slivers have the width that you asked for. A medium slot is strictly between that and the large width, and a sliver is narrower than a large slot.
 - The large slots keep the preferred width whenever that can fill the container, beside the slivers that there's room for and up to two medium slots that go no more than halfway to another size.
 - Either the large width is an even share of the room beside the slivers, rounded up, or there are one or two medium slots. Those go no more than halfway from the preferred medium width to another size, or up to the preferred large width if every item has a large or medium slot. Together they may pass that by a remainder, which is less than the number of large slots.
-- Items never overlap, and neighbors are always exactly one gap apart.
-- Nothing jumps. An item's edges and its content never move farther than the scroll, or against it.
-- Rests are a large width and a gap apart, and every step from one to the next moves the strip. Away from the ends, the picture that becomes the first large one moves exactly as far as the scroll.
+- Items never overlap, and neighbors are always exactly one gap apart. In a loop, the first item is the last one's neighbor, unless it's the leftmost.
+- Nothing jumps. An item's edges and its content never move farther than the scroll, or against it, apart from a loop's one jump to the back of the queue. A unit of scrolling shows or hides at most a unit of an item that comes or goes, even then.
+- Rests are a large width and a gap apart, and every step from one to the next moves the strip. Away from the ends, and everywhere in a loop, the picture that becomes the first large one moves exactly as far as the scroll.
 - Outside the two exemptions, every step from one rest to the next moves the strip by at least the least step. A step's move is how far the picture that becomes the first large one travels.
 - The strip doesn't stall. Of all the steps from one rest to the next, at most two move it by less than the difference between a large slot and a sliver, and at most one by just a unit. That needs the difference to be at least a unit for each slot.
 - Between two rests, an item's edges move at a steady rate, to within a unit. In a pattern with two slivers, an item is a sliver whenever any of it is outside the container.
 - Content is centered on its frame, and an odd unit is cropped from the right.
 - A mask stays inside its content, and is the same size as its visible rectangle, which stays inside the container.
-- `visible_items` has exactly the items in view, in order.
-- At rest, a sliver sits at each edge that has items hidden beyond it. That needs room for two slivers, as defined above. With room for one, it's only promised on the right.
-- At every rest, the large slots are together, with the medium ones beside them and the slivers outermost. A pattern with two slivers usually has one at each edge, and half of its medium slots on the left, rounded down. Any other usually starts with the large slots. Slots only leave those places when the items on their side run out.
+- `visible_items` has exactly the items in view, from left to right, and none of them twice.
+- At rest, a sliver sits at each edge that has items hidden beyond it, and at both edges of a loop. That needs room for two slivers, as defined above. With room for one, it's only promised on the right.
+- At every rest, the large slots are together, with the medium ones beside them and the slivers outermost. A pattern with two slivers usually has one at each edge, and half of its medium slots on the left, rounded down. Any other usually starts with the large slots. Slots only leave those places when the items on their side run out, which they never do in a loop.
 - `nearest_rest` returns the nearest rest, and the later of two that are as near. `next_rest` and `previous_rest` return the first rest in their direction, or the end of the strip if there's none.
-- `rest_after_resize` returns a resting offset.
-- Between any two carousels, `rest_after_resize` keeps the first large picture at `nearest_rest` as the first large one, or takes the last rest if too few follow it. Either way that picture is at full size, unless a smaller item count has removed it. If the item count, the number of large slots, their width and the gap are unchanged, a resting offset stays the same.
+- `current_index` returns the first large picture at `nearest_rest`, and none only if there are no items.
+- A strip loops just when it's asked to and has more items than slots, and then it always has enough to fill the container. Asking never changes the pattern, and changes nothing if the strip doesn't loop.
+- A loop has no seam: at offsets a whole number of laps apart, every item has the same frame and mask.
+- At a loop's rests, hidden items wait in order, as slivers, beyond the right edge. The leftmost item slides to a sliver's place beyond the left edge, and at the next rest it's hidden at the back of that queue.
+- `rest_after_resize` returns a resting offset. Between two loops with the same item count and step, that's the old one's nearest rest. Otherwise it's from 0 to `max_offset()`.
+- Between any two carousels, `rest_after_resize` keeps the first large picture at `nearest_rest` as the first large one, or takes the last rest if too few follow it. Either way that picture is at full size, unless a smaller item count has removed it. If the item count, the number of large slots, their width and the gap are unchanged, a resting offset stays the same, unless the looping starts or stops, or a loop's offset is more than 4,000,000,000,000,000,000 from zero.
 - Valid options are always accepted, others are refused, and no call panics or overflows. A list can still be too long for memory.
 
 ## What's only tested
 - That the large width is the nearest possible, where it can't be the preferred one, and the tie-breaks between patterns. Both are compared with a search of every pattern that NOTES.md allows, in drawn containers up to 240 wide and at some real sizes up to 1920.
+- That a loop matches the middle of a long strip with ends. Both are proved to follow the rules above, but only a test compares them.
 - That calls take constant time. Nothing times them, but a test makes them with a billion items.
 - The wording of the errors, and the demo.
 - The example above. test/readme.sh runs it in a new project, and compares its output with what's shown here.
