@@ -278,11 +278,14 @@ pub fn Carousel.visible_items(self, offset: Int) -> List<Item> {
         and @rank(item.index, offset) < position - @first_position(@stop_behind(offset))
     }
 
+    // So the items so far are in the order of their ranks.
     invariant every i in 1..items.size {
       @rank(items[i - 1].index, offset) < @rank(items[i].index, offset)
     }
 
     invariant every item in items { item.frame.x + item.frame.width <= @edge(position, offset) }
+
+    // So each new item is to the right of them all, and can't be one of them.
     invariant every later in 0..items.size {
       every earlier in 0..later {
         items[earlier].index != items[later].index

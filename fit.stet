@@ -99,6 +99,7 @@ pub fn best_pattern(request: Request) -> Pattern {
       most = request.item_count - slivers
       fitting = if slivers == wanted { slots_that_fit(request, slivers, mediums) } else { most }
 
+      // The counts that are tried below include any that could keep the preferred large width.
       prove every larges: Count {
         if slivers == wanted and leaves_room_for(request, larges, mediums) {
           fitting <= larges + mediums <= fitting + 1

@@ -64,13 +64,10 @@ proof fn laps_are_whole_stops(carousel: Carousel, offset: Int) {
   laps = offset.floor_div(count * step)
   stop = carousel.stop_behind(offset)
   floor_division_is_unique(offset, step, laps * count + stop, carousel.within_strip(offset) % step)
-  floor_division_is_unique(laps * count + stop, count, laps, stop)
 }
 
 proof fn a_rest_is_at_a_stop(carousel: Carousel, offset: Int) {
   claim if carousel.rests_at(offset) { carousel.within_strip(offset) % carousel.step() == 0 }
-
-  if carousel.loops { laps_are_whole_stops(carousel, offset) }
 }
 
 proof fn positions_follow_the_ranks(carousel: Carousel, index: Count, offset: Int) {
@@ -91,12 +88,6 @@ proof fn positions_follow_the_ranks(carousel: Carousel, index: Count, offset: In
       slot.floor_div(count) - stops.floor_div(count),
       slot.floor_mod(count),
     )
-    floor_division_is_unique(
-      carousel.position_of(index, offset),
-      count,
-      -slot.floor_div(count),
-      index,
-    )
   }
 }
 
@@ -104,17 +95,6 @@ proof fn each_position_has_an_item(carousel: Carousel, position: Int, offset: In
   require carousel.has_item(position, carousel.stop_behind(offset))
   claim 0 <= carousel.index_at(position) < carousel.item_count
   claim carousel.position_of(carousel.index_at(position), offset) == position
-
-  if carousel.loops {
-    count = carousel.item_count
-    first = carousel.first_shown(carousel.stop_behind(offset))
-    floor_division_is_unique(
-      carousel.index_at(position) - first,
-      count,
-      -position.floor_div(count),
-      position - first,
-    )
-  }
 }
 
 // From one stop to the next, either every item moves up a slot or the pattern shifts by one.
@@ -165,11 +145,7 @@ proof fn an_item_rests_at_its_edge(carousel: Carousel, index: Count, stop: Count
   claim carousel.frame(index, offset) is some(frame)
     and frame.x == carousel.resting_edge(index, stop)
 
-  index_splits(stop, 0, carousel.step())
   prove carousel.within_strip(offset) == offset
-  prove carousel.stop_behind(offset) == stop
-  prove carousel.index_at(index) == index
-  each_position_has_an_item(carousel, index, offset)
 }
 
 // The shortest step is the one where the widest side slot crosses the large ones.
@@ -310,9 +286,6 @@ proof fn ranks_count_down(carousel: Carousel, index: Count, from: Int, to: Int) 
   spec rank = carousel.rank(index, from)
   claim carousel.rank(index, to)
     == if rank >= passed { rank - passed } else { carousel.item_count - 1 }
-
-  stop = from.floor_div(carousel.step())
-  remainder_moves(index + carousel.pattern.usual_shift() - stop, -passed, carousel.item_count)
 }
 
 proof fn a_unit_reaches_at_most_one_rest(carousel: Carousel, offset: Int) {
@@ -320,12 +293,6 @@ proof fn a_unit_reaches_at_most_one_rest(carousel: Carousel, offset: Int) {
   spec past = offset.floor_mod(step)
   claim carousel.rests_passed(offset, offset + 1) == if past + 1 < step { 0 } else { 1 }
   claim (offset + 1).floor_mod(step) == if past + 1 < step { past + 1 } else { 0 }
-
-  if past + 1 < step {
-    floor_division_is_unique(offset + 1, step, offset.floor_div(step), past + 1)
-  } else {
-    floor_division_is_unique(offset + 1, step, offset.floor_div(step) + 1, 0)
-  }
 }
 
 proof fn gliding_edge_moves_by_at_most_one(carousel: Carousel, slot: Count, past: Int) {
@@ -337,9 +304,7 @@ proof fn gliding_edge_moves_by_at_most_one(carousel: Carousel, slot: Count, past
   }
 
   shift = carousel.pattern.usual_shift()
-  travel = carousel.pattern.edge(shift, slot) - carousel.pattern.edge(shift, slot - 1)
   slots.slot_has_its_width(carousel.pattern, shift, slot - 1)
-  scaling_brings_closer(past, past + 1, travel, carousel.step())
 }
 
 // Whether both sides of an item move left from one offset to another, and no farther than the
@@ -373,9 +338,7 @@ proof fn a_looping_item_follows_the_scroll(carousel: Carousel, index: Count, fro
   decreases to - from
 
   if from < to {
-    prove carousel.rests_passed(from + 1, to) >= 0
     a_unit_reaches_at_most_one_rest(carousel, from)
-    ranks_count_down(carousel, index, from, from + 1)
     a_looping_item_moves_by_at_most_one(carousel, index, from)
     a_looping_item_follows_the_scroll(carousel, index, from + 1, to)
   }
@@ -396,7 +359,6 @@ proof fn slots_span_the_pattern(carousel: Carousel, offset: Int) {
     carousel.edge(first, offset) == 0 and carousel.edge(end, offset) == reach
   }
 
-  a_rest_is_at_a_stop(carousel, offset)
   edge_is_between_its_rests(carousel, first, offset)
   if carousel.has_item(end, stop) {
     // The item that's coming in gets no farther than the last slot.
@@ -512,8 +474,6 @@ proof fn remainder_moves(n: Int, added: Int, divisor: Int) {
   spec sum = n.floor_mod(divisor) + added
   spec wraps = if sum < 0 { -1 } else if sum < divisor { 0 } else { 1 }
   claim (n + added).floor_mod(divisor) == sum - wraps * divisor
-
-  floor_division_is_unique(n + added, divisor, n.floor_div(divisor) + wraps, sum - wraps * divisor)
 }
 
 // From any stop, the item's run of stops is here, or else there's none before the nearest runs.
@@ -545,10 +505,9 @@ proof fn a_loop_shows_whole_items_in_runs(carousel: Carousel, index: Count, stop
     if stops_ahead >= carousel.pattern.large_count
         and carousel.rests_at(rest)
         and behind * step < rest < ahead * step {
-      between = rest.floor_div(step)
-      prove behind < between < ahead
-      just_the_large_slots_show_whole_items(carousel, index, rest)
-      remainder_moves(index - stop, stop - between, carousel.item_count)
+      laps = (index - stop).floor_div(carousel.item_count)
+      floor_division_is_unique(stop + stops_ahead, carousel.item_count, -laps, index)
+      no_rest_between_two_runs_shows_the_item(carousel, index, stop + stops_ahead, rest)
     }
   }
 
@@ -560,6 +519,28 @@ proof fn a_loop_shows_whole_items_in_runs(carousel: Carousel, index: Count, stop
     remainder_moves(index - stop, stop - behind, carousel.item_count)
     remainder_moves(index - stop, stop - ahead, carousel.item_count)
   }
+}
+
+// A run ends at the stop where the item is the first large one.
+proof fn no_rest_between_two_runs_shows_the_item(
+  carousel: Carousel,
+  index: Count,
+  run_end: Int,
+  rest: Int,
+) {
+  spec step = carousel.step()
+  spec count = carousel.item_count
+
+  require carousel.loops, run_end.floor_mod(count) == index, carousel.rests_at(rest)
+  require (run_end - count) * step < rest < (run_end - carousel.pattern.large_count + 1) * step
+
+  claim not carousel.shows_in_full(index, rest)
+
+  // The item is too many stops ahead to be large, and less than a lap.
+  stop = rest.floor_div(step)
+  prove run_end - count < stop <= run_end - carousel.pattern.large_count
+  floor_division_is_unique(index - stop, count, -run_end.floor_div(count), run_end - stop)
+  just_the_large_slots_show_whole_items(carousel, index, rest)
 }
 
 proof fn what_a_stop_shows_in_full(carousel: Carousel, index: Count, stop: Int) {

@@ -141,7 +141,7 @@ pub proof fn the_strip_does_not_stall(carousel: Carousel, a: Count, b: Count, c:
   // Each short step is a different medium slot crossing, and a pattern has few of those.
   a_step_moves_by_the_slot_that_crosses(carousel, a)
   a_step_moves_by_the_slot_that_crosses(carousel, b)
-  a_step_moves_by_the_slot_that_crosses(carousel, c)
+  a_step_moves_by_the_slot_that_crosses(carousel, c)  // The third step is no different.
 }
 
 // With a sliver for each edge, an item is a sliver whenever any of it is outside the container.
@@ -353,8 +353,6 @@ pub proof fn any_two_items_are_apart(carousel: Carousel, offset: Int, one: Count
     and carousel.frame(other, offset) is some(b)
     and max(b.x - (a.x + a.width), a.x - (b.x + b.width)) >= carousel.pattern.gap
 
-  positions_follow_the_ranks(carousel, one, offset)
-  positions_follow_the_ranks(carousel, other, offset)
   if carousel.rank(one, offset) < carousel.rank(other, offset) {
     items_never_overlap(carousel, offset, one, other)
   } else {
@@ -396,9 +394,10 @@ pub proof fn the_item_that_has_left_joins_the_queue(carousel: Carousel, index: C
     and 0 <= frame.x + frame.width + carousel.pattern.gap <= 1
   claim carousel.item(index, rest) is none and carousel.rank(index, rest) == carousel.item_count - 1
 
+  // Its rank wraps around to the last, which has no slot, since a loop has more items than slots.
+  ranks_count_down(carousel, index, rest - 1, rest)
   step = carousel.step()
   floor_division_is_unique(rest - 1, step, rest.floor_div(step) - 1, step - 1)
-  ranks_count_down(carousel, index, rest - 1, rest)
   a_looping_frame_follows_from_its_rank(carousel, index, rest - 1)
   gliding_edge_moves_by_at_most_one(carousel, 1, step - 1)
   positions_follow_the_ranks(carousel, index, rest)
