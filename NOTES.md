@@ -1,7 +1,7 @@
 # Notes
 
 ## Open questions
-- Should a resize leave a looping strip at the same offset if it rests more than 4,000,000,000,000,000,000 from zero? Rule 7 promised so, but the answer is to be the old carousel's nearest rest, and that's in the first lap for such an offset. For now it's the nearest rest, which shows exactly the same, and rule 7 has that exception.
+- What should a focus near a picture's edge show? Centered on it, the crop would reach outside the picture, against rule 5: a sliver of 40 with a focus of 0 would start at -20, and a picture at full size has no room to move at all. For now rule 5 wins, and the crop stops at the picture's edge, so the focus shows but is off center. That's judged by the whole frame, even if the container's edge hides the part that would be outside the picture, since that edge is only to cut the frame off.
 
 ## Rules that must always hold
 1. Wherever the carousel rests, the items and gaps fill my container exactly, if I have enough items. That's as many as would span the container at the preferred large width, with their gaps.
@@ -16,6 +16,8 @@
 10. A looping strip has no seam. Offsets a whole number of laps apart show exactly the same, and nothing in view jumps or overlaps as the last picture gives way to the first.
 11. No picture is ever in view twice at once.
 12. Every rest of a looping strip fills my container exactly, with a sliver at each edge if there's room for two, and every picture can rest at full size.
+13. A picture whose whole frame is in my container shows its focus, to within a unit.
+14. A focus only changes which part of that picture shows. Frames, visible rectangles and rests stay the same.
 
 ## Other rules
 - Too few items to fill the container keep the preferred large width, start at the left edge and don't scroll.
