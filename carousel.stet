@@ -12,12 +12,15 @@ must not panic
 part lemmas, proved
 
 import ./fit
+import ./focus as subject
 import ./options as input
 import ./pattern as slots
 
 pub type Options = input.Options
 pub type InvalidOptions = input.InvalidOptions
 pub type OutOfRange = input.OutOfRange
+pub type Focus = subject.Focus
+pub type InvalidFocus = subject.InvalidFocus
 pub type Pattern = slots.Pattern
 pub type Count = slots.Count
 pub type Gap = slots.Gap
@@ -32,8 +35,8 @@ pub spec fn Rect.is_inside(self, width: Int, height: Int) -> Bool {
   0 <= @x < @x + @width <= width and 0 <= @y < @y + @height <= height
 }
 
-// An item that's in view. Its content is always laid out at the pattern's large width, and centered
-// on its frame. To draw it, copy the content's `mask` to the container's `visible`.
+// An item that's in view. Its content is always laid out at the pattern's large width, and cropped
+// to its frame. To draw it, copy the content's `mask` to the container's `visible`.
 pub data Item {
   index: Int,
 
@@ -231,7 +234,8 @@ pub spec fn is_preferred(offset: Int, over: Int, from: Int) -> Bool {
   distance < (over - from).abs() or (distance == (over - from).abs() and offset >= over)
 }
 
-// The items that are in view, from left to right. It spends no time on the hidden ones.
+// The items that are in view, from left to right, each cropped around its middle. It spends no time
+// on the hidden ones.
 pub fn Carousel.visible_items(self, offset: Int) -> List<Item> {
   claim every item in result { @item(item.index, offset) == item }
   claim every i in 1..result.size {
@@ -315,8 +319,8 @@ pub fn Carousel.visible_items(self, offset: Int) -> List<Item> {
   items
 }
 
-// One item, or none if it's out of view or there's no such item.
-pub fn Carousel.item(self, index: Int, offset: Int) -> Item? {
+// One item, cropped around its focus, or none if it's out of view or there's no such item.
+pub fn Carousel.item(self, index: Int, offset: Int, focus: Focus = subject.middle) -> Item? {
   claim (result is not none)
     == (@frame(index, offset) is some(frame) and -frame.width < frame.x < @container_width)
   claim if result is some(item) { item.index == index and @frame(index, offset) == item.frame }
@@ -334,8 +338,8 @@ pub fn Carousel.item(self, index: Int, offset: Int) -> Item? {
       and visible.is_inside(@container_width, @item_height)
   }
 
-  // The frame crops as much from each side of the content, and any odd unit from the right.
-  claim if result is some(Item { frame, content_x, .. }) {
+  // Around the middle, the frame crops as much from each side, and any odd unit from the right.
+  claim if focus.percent == 50 and result is some(Item { frame, content_x, .. }) {
     0 <= (content_x + @pattern.large_width - (frame.x + frame.width)) - (frame.x - content_x) <= 1
   }
 
@@ -345,7 +349,7 @@ pub fn Carousel.item(self, index: Int, offset: Int) -> Item? {
   if right <= left { return none }
 
   visible = Rect { ..frame, x: left, width: right - left }
-  content_x = frame.x - (@pattern.large_width - frame.width) / 2
+  content_x = frame.x - focus.crop_start(@pattern.large_width, frame.width)
   Item { index, frame, visible, mask: Rect { ..visible, x: left - content_x }, content_x }
 }
 
