@@ -343,6 +343,23 @@ pub fn Carousel.item(self, index: Int, offset: Int, focus: Focus = subject.middl
     0 <= (content_x + @pattern.large_width - (frame.x + frame.width)) - (frame.x - content_x) <= 1
   }
 
+  // The crop starts half the frame's width to the left of the focus, rounded down, unless that
+  // would take it past an edge of the content. The point is in hundredths of a unit.
+  spec point = focus.percent * @pattern.large_width
+  claim if result is some(Item { frame, content_x, .. }) {
+    start = frame.x - content_x
+    center = 100 * start + 50 * frame.width
+    0 <= start <= @pattern.large_width - frame.width
+      and (center <= point or start == 0)
+      and (point < center + 100 or start + frame.width == @pattern.large_width)
+  }
+
+  // The subject isn't lost: a whole frame shows its focus, to within a unit.
+  claim if result is some(Item { frame, mask, .. })
+      and 0 <= frame.x <= @container_width - frame.width {
+    100 * mask.x <= point < 100 * (mask.x + mask.width + 1)
+  }
+
   frame = try @frame(index, offset)
   left = max(frame.x, 0)
   right = min(frame.x + frame.width, @container_width)

@@ -30,7 +30,7 @@ spec fn Carousel.rests_passed(self, from: Int, to: Int) -> Int {
 
 // Scrolling forward moves both sides of an item to the left, and no farther than the scroll. In a
 // looping strip, that's until the rest at which it has left on the left.
-pub proof fn items_never_jump(carousel: Carousel, index: Count, from: Int, to: Int) {
+pub proof fn items_never_jump(carousel: Carousel, index: Count, from: Int, to: Int, focus: Focus) {
   require index < carousel.item_count, from <= to
   require not carousel.loops or carousel.rests_passed(from, to) <= carousel.rank(index, from)
 
@@ -39,7 +39,8 @@ pub proof fn items_never_jump(carousel: Carousel, index: Count, from: Int, to: I
     and 0 <= a.x - b.x <= to - from
     and 0 <= (a.x + a.width) - (b.x + b.width) <= to - from
 
-  claim if carousel.item(index, from) is some(a) and carousel.item(index, to) is some(b) {
+  claim if carousel.item(index, from, focus) is some(a)
+      and carousel.item(index, to, focus) is some(b) {
     0 <= a.content_x - b.content_x <= to - from
   }
 
@@ -335,11 +336,18 @@ pub proof fn looping_keeps_the_pattern(options: Options) {
   claim if Carousel(options).lap() is none { Carousel(options) == Carousel(plain) }
 }
 
-pub proof fn every_lap_shows_the_same(carousel: Carousel, index: Int, a: Int, b: Int, laps: Int) {
+pub proof fn every_lap_shows_the_same(
+  carousel: Carousel,
+  index: Int,
+  a: Int,
+  b: Int,
+  laps: Int,
+  focus: Focus,
+) {
   require carousel.lap() is some(lap) and b == a + laps * lap
 
   claim carousel.frame(index, a) == carousel.frame(index, b)
-  claim carousel.item(index, a) == carousel.item(index, b)
+  claim carousel.item(index, a, focus) == carousel.item(index, b, focus)
 
   lap = carousel.item_count * carousel.step()
   floor_division_is_unique(b, lap, a.floor_div(lap) + laps, a.floor_mod(lap))
@@ -362,11 +370,11 @@ pub proof fn any_two_items_are_apart(carousel: Carousel, offset: Int, one: Count
 
 // There's no exception for what's in view, even at the seam. A unit of scrolling moves an item by
 // at most a unit, and shows or hides at most a unit of one that comes or goes.
-pub proof fn nothing_in_view_jumps(carousel: Carousel, index: Count, offset: Int) {
+pub proof fn nothing_in_view_jumps(carousel: Carousel, index: Count, offset: Int, focus: Focus) {
   require index < carousel.item_count, offset < Int.max_value()
 
-  spec before = carousel.item(index, offset)
-  spec after = carousel.item(index, offset + 1)
+  spec before = carousel.item(index, offset, focus)
+  spec after = carousel.item(index, offset + 1, focus)
   claim if before is some(a) and after is some(b) {
     0 <= a.frame.x - b.frame.x <= 1
       and 0 <= (a.frame.x + a.frame.width) - (b.frame.x + b.frame.width) <= 1
@@ -380,7 +388,7 @@ pub proof fn nothing_in_view_jumps(carousel: Carousel, index: Count, offset: Int
     a_unit_reaches_at_most_one_rest(carousel, offset)
     the_item_that_has_left_joins_the_queue(carousel, index, offset + 1)
   } else {
-    items_never_jump(carousel, index, offset, offset + 1)
+    items_never_jump(carousel, index, offset, offset + 1, focus)
   }
 }
 
@@ -450,4 +458,22 @@ pub proof fn a_loop_keeps_up_with_the_scroll(carousel: Carousel, rest: Int) {
   a_looping_frame_follows_from_its_rank(carousel, index, rest)
   a_looping_frame_follows_from_its_rank(carousel, index, rest + step)
   slots.slot_has_its_width(carousel.pattern, shift, shift)
+}
+
+// No other call takes a focus, so the frames and the rests can't depend on one.
+pub proof fn a_focus_only_changes_which_part_shows(
+  carousel: Carousel,
+  index: Int,
+  offset: Int,
+  focus: Focus,
+) {
+  spec plain = carousel.item(index, offset)
+  spec focused = carousel.item(index, offset, focus)
+  claim (focused is none) == (plain is none)
+  claim if plain is some(a) and focused is some(b) {
+    b == Item { ..a, mask: Rect { ..a.mask, x: b.mask.x }, content_x: b.content_x }
+  }
+
+  // Giving no focus is the same as giving 50.
+  claim if focus.percent == 50 { focused == plain }
 }
