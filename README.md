@@ -46,6 +46,7 @@ Lengths are whole numbers in any unit, so that they add up exactly. For motion f
 |-|-|
 | `visible_items(offset)` | The items in view, from left to right |
 | `item(index, offset)` | One item, if it's in view |
+| `item(index, offset, focus)` | The same, cropped around its subject instead of its middle |
 | `frame(index, offset)` | An item's rectangle, even if it's out of view |
 | `resting_offsets()` | Every offset where the strip can rest. They're `step()` apart, from 0 to `max_offset()` |
 | `nearest_rest(offset)` | Where to settle after a drag |
@@ -71,6 +72,42 @@ The large width gives way instead. With widths of 120 and 56 and a gap of 8, a c
 - one with more slots, counting slivers, than the difference between its large width and a sliver.
 
 After a resize, make a new Carousel, and keep the user's place with `offset = resized.rest_after_resize(strip, offset)`. The place is the picture `strip.current_index(offset)`, and it's the first large one afterward too. If too few pictures follow it for that, the strip takes its last rest, and that's the place from then on.
+
+## Cropping around a subject
+A picture is cropped around its middle, unless you give `item` its *focus* when you draw it. That's a whole percentage of its width, from 0 at its left edge to 100 at its right. `Focus(percent)` fails with `InvalidFocus` for any other number.
+
+```stet
+import me/carousel { Carousel, Focus, Options }
+
+fn main() {
+  subjects = [50, 30, 25, 95, 75, 50, 10, 80]  // From your photo library.
+  strip = Carousel(Options {
+    item_count: subjects.size,
+    container_width: 400,
+    item_height: 120,
+    large_width: 200,
+    small_width: 40,
+    gap: 8,
+  })
+
+  offset = 0
+  for shown in strip.visible_items(offset) {
+    if strip.item(shown.index, offset, Focus(subjects[shown.index])) is some(item) {
+      Console.print("picture {item.index}: {item.mask.width} px from {item.mask.x}, at {item.visible.x}")
+    }
+  }
+}
+```
+```text
+picture 0: 200 px from 0, at 0
+picture 1: 96 px from 12, at 208
+picture 2: 40 px from 30, at 312
+picture 3: 40 px from 160, at 360
+```
+
+The focus is that percentage of `strip.pattern.large_width`, unrounded. The crop starts half the frame's width to the left of it, rounded down, but never reaches outside the picture. So picture 3's crop stops at its right edge, and a picture at full size shows whole. The container's edge then cuts off a frame that overhangs it, and may hide the focus.
+
+Only `mask.x` and `content_x` depend on the focus, and both ways of drawing work as before, in a looping strip too. A focus of 50 is the same as none.
 
 ## Looping
 With `loops: true` in the options, the first picture follows the last, in both directions. It's off by default, and never changes the pattern. The strip only loops if it has more items than slots, counting slivers. Otherwise a picture would have to show twice, so every answer is as with the option off, and `lap()` is none. A *lap* is the item count times `step()`.
@@ -104,7 +141,7 @@ demo/main.stet draws the strip at a series of offsets. Its arguments are the con
     tmp/demo 600 7 loop > tmp/loop.svg
 
 ## What's proved
-These hold for all valid options and every offset, whether or not the strip loops. In a loop, "nearest" and "next" are measured after a very far offset has been moved into the first lap. The claims are in carousel.stet and proved.stet, and use some terms that pattern.stet and lemmas.stet define.
+These hold for all valid options, every offset and every focus, whether or not the strip loops. In a loop, "nearest" and "next" are measured after a very far offset has been moved into the first lap. The claims are in carousel.stet, focus.stet and proved.stet, and use some terms that pattern.stet and lemmas.stet define.
 - At every rest, the visible items' widths and gaps add up exactly to the container's width, and none is cut off. That needs enough items to span the container at the preferred large width. Fewer all keep that width, and don't scroll.
 - Every item, including the first and the last, has a rest where all of its content shows, and `rest_for` returns the nearest one, or the later of two that are as near.
 - The large width is at least the preferred medium width, or the container's if that's less. The one exception is where the slivers that there's room for leave less than that. Then one large slot takes all that's left, which is never under the least large width.
@@ -112,12 +149,15 @@ These hold for all valid options and every offset, whether or not the strip loop
 - The large slots keep the preferred width whenever that can fill the container, beside the slivers that there's room for and up to two medium slots that go no more than halfway to another size.
 - Either the large width is an even share of the room beside the slivers, rounded up, or there are one or two medium slots. Those go no more than halfway from the preferred medium width to another size, or up to the preferred large width if every item has a large or medium slot. Together they may pass that by a remainder, which is less than the number of large slots.
 - Items never overlap, and neighbors are always exactly one gap apart. In a loop, the first item is the last one's neighbor, unless it's the leftmost.
-- Nothing jumps. An item's edges and its content never move farther than the scroll, or against it, apart from a loop's one jump to the back of the queue. A unit of scrolling shows or hides at most a unit of an item that comes or goes, even then.
+- Nothing jumps. An item's edges and its content never move farther than the scroll, or against it, apart from a loop's one jump to the back of the queue. For the content, that's while it's in view and keeps the same focus. A unit of scrolling shows or hides at most a unit of an item that comes or goes, even then.
 - Rests are a large width and a gap apart, and every step from one to the next moves the strip. Away from the ends, and everywhere in a loop, the picture that becomes the first large one moves exactly as far as the scroll.
 - Outside the two exemptions, every step from one rest to the next moves the strip by at least the least step. A step's move is how far the picture that becomes the first large one travels.
 - The strip doesn't stall. Of all the steps from one rest to the next, at most two move it by less than the difference between a large slot and a sliver, and at most one by just a unit. That needs the difference to be at least a unit for each slot.
 - Between two rests, an item's edges move at a steady rate, to within a unit. In a pattern with two slivers, an item is a sliver whenever any of it is outside the container.
-- Content is centered on its frame, and an odd unit is cropped from the right.
+- With no focus, or one of 50, content is centered on its frame, and an odd unit is cropped from the right.
+- A crop starts half the frame's width to the left of the focus, rounded down. If that would reach outside the picture, it stops at that edge of the picture, so the content always covers its frame.
+- A picture whose whole frame is in the container shows its focus, to within a unit.
+- A focus changes only where that item's mask starts and where its content is, and one of 50 changes nothing.
 - A mask stays inside its content, and is the same size as its visible rectangle, which stays inside the container.
 - `visible_items` has exactly the items in view, from left to right, and none of them twice.
 - At rest, a sliver sits at each edge that has items hidden beyond it, and at both edges of a loop. That needs room for two slivers, as defined above. With room for one, it's only promised on the right.
@@ -129,11 +169,11 @@ These hold for all valid options and every offset, whether or not the strip loop
 - At a loop's rests, hidden items wait in order, as slivers, beyond the right edge. The leftmost item slides to a sliver's place beyond the left edge, and at the next rest it's hidden at the back of that queue.
 - `rest_after_resize` returns a resting offset. Between two loops with the same item count and step, that's the old one's nearest rest. Otherwise it's from 0 to `max_offset()`.
 - Between any two carousels, `rest_after_resize` keeps the first large picture at `nearest_rest` as the first large one, or takes the last rest if too few follow it. Either way that picture is at full size, unless a smaller item count has removed it. If the item count, the number of large slots, their width and the gap are unchanged, a resting offset stays the same, unless the looping starts or stops, or a loop's offset is more than 4,000,000,000,000,000,000 from zero.
-- Valid options are always accepted, others are refused, and no call panics or overflows. A list can still be too long for memory.
+- Valid options, and a focus from 0 to 100, are always accepted. Others are refused, and no call panics or overflows. A list can still be too long for memory.
 
 ## What's only tested
 - That the large width is the nearest possible, where it can't be the preferred one, and the tie-breaks between patterns. Both are compared with a search of every pattern that NOTES.md allows, in drawn containers up to 240 wide and at some real sizes up to 1920.
 - That a loop matches the middle of a long strip with ends. Both are proved to follow the rules above, but only a test compares them.
 - That calls take constant time. Nothing times them, but a test makes them with a billion items.
 - The wording of the errors, and the demo.
-- The example above. test/readme.sh runs it in a new project, and compares its output with what's shown here.
+- The two examples above. test/readme.sh runs each in a new project, and compares its output with what's shown here.
