@@ -214,6 +214,8 @@ pub proof fn slivers_hint_at_hidden_items(carousel: Carousel, offset: Int) {
   }
 
   prove if carousel.frame(carousel.index_at(first), offset) is some(frame) { frame.x == 0 }
+
+  // As the first slot touches the left edge, the last one touches the right.
   prove if carousel.frame(carousel.index_at(last), offset) is some(frame) {
     frame.x + frame.width == carousel.pattern.width()
   }
