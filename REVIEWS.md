@@ -1,0 +1,22 @@
+# Reviews
+
+## 2027-01-08, after the focus was added (38b284a)
+**No bug found.**
+
+### What I tried
+All of it went through `stet add`, from a separate project.
+- The pattern for 400,000 random options, with containers up to 4,000 wide and up to 1,000 items, against a new search written from NOTES.md. The winner always matched, ties included.
+- 5.6 million calls against a new model in exact arithmetic: frames, masks, focuses from -2 to 102, rests, `rest_for`, page dots and resizes, looping or not. They included ties, no items, sizes and counts of a billion, missing indexes, and offsets at the ends of Int and on both sides of 4,000,000,000,000,000,000. None differed.
+- The ticket's cases, bad options, both of README.md's examples, and the demo with good and bad arguments.
+- Times. Calls take about as long with a billion items as with 8, and so does making a carousel in a container of a billion.
+
+### Gaps, for the owner to decide
+Each follows the written rules, but could hurt a user. Unless it says otherwise, there are 8 pictures in a container of 400, with a large width of 200, slivers of 40 and a gap of 8.
+
+1. **"Next" can still look dead when the sizes are close.** With 50 items, a large width of 60, slivers of 48, no gap and a container of 657, the row is 57, nine of 56, 48, 48. Four presses in a row near the start, and five near the end, each move the strip by 1. With 64, 48, a gap of 8 and a container of 1183, one press moves it by 1 while the last picture is still a sliver. Both come under rule 9's exemption for many slots. Outside the exemptions, 20 items with a medium width of 199 in a container of 503 have such a press too, since the least step is 0.
+2. **Pulling past an end makes the way back skip a picture.** `next_rest(-50)` is 208, though the first rest after -50 is 0. `previous_rest(1506)` is 1248, and not the last rest, 1456. An offset beyond an end is taken as that end, so a caller with a rubber-band effect, whose user flicks back, goes one picture too far.
+3. **A strip that's asked to loop stops looping in a wide window.** In a container of 1280 there are eight slots, so `next_rest(624)` is 624, and banners on a timer stop there. The only sign is that `lap()` is none.
+4. **Widening a window and narrowing it again can lose the place.** With 20 pictures, at the last one (3952), going to 840 and back ends at 3536, two pictures earlier.
+5. **A narrow container doesn't hint at hidden pictures.** At offset 350, a container of 215 has no sliver for the two pictures hidden on the left. One of 167 has none on either side, and looks like a single photo.
+6. **A focus near a picture's edge is off center, and can be cut off.** At offset 0, picture 3's mask starts at 160 with a focus of 95 or 100. That's the open question in NOTES.md. At offset 260, picture 0 with a focus of 0 shows 28 units from 12, so most of its frame is in view and its subject isn't.
+7. **The lists have no limit.** With a billion items, `resting_offsets()` took 5 s and 8 GB, as README.md warns. `visible_items` took 1 GB for ten million items in view.
