@@ -141,38 +141,67 @@ demo/main.stet draws the strip at a series of offsets. Its arguments are the con
     tmp/demo 600 7 loop > tmp/loop.svg
 
 ## What's proved
-These hold for all valid options, every offset and every focus, whether or not the strip loops. In a loop, "nearest" and "next" are measured after a very far offset has been moved into the first lap. The claims are in carousel.stet, focus.stet and proved.stet, and use some terms that pattern.stet and lemmas.stet define.
-- At every rest, the visible items' widths and gaps add up exactly to the container's width, and none is cut off. That needs enough items to span the container at the preferred large width. Fewer all keep that width, and don't scroll.
-- Every item, including the first and the last, has a rest where all of its content shows, and `rest_for` returns the nearest one, or the later of two that are as near.
-- The large width is at least the preferred medium width, or the container's if that's less. The one exception is where the slivers that there's room for leave less than that. Then one large slot takes all that's left, which is never under the least large width.
-- Slivers have the width that you asked for. A medium slot is strictly between that and the large width, and a sliver is narrower than a large slot.
-- The large slots keep the preferred width whenever that can fill the container, beside the slivers that there's room for and up to two medium slots that go no more than halfway to another size.
-- Either the large width is an even share of the room beside the slivers, rounded up, or there are one or two medium slots. Those go no more than halfway from the preferred medium width to another size, or up to the preferred large width if every item has a large or medium slot. Together they may pass that by a remainder, which is less than the number of large slots.
-- Items never overlap, and neighbors are always exactly one gap apart. In a loop, the first item is the last one's neighbor, unless it's the leftmost.
-- Nothing jumps. An item's edges and its content never move farther than the scroll, or against it, apart from a loop's one jump to the back of the queue. For the content, that's while it's in view and keeps the same focus. A unit of scrolling shows or hides at most a unit of an item that comes or goes, even then.
-- Rests are a large width and a gap apart, and every step from one to the next moves the strip. Away from the ends, and everywhere in a loop, the picture that becomes the first large one moves exactly as far as the scroll.
-- Outside the two exemptions, every step from one rest to the next moves the strip by at least the least step. A step's move is how far the picture that becomes the first large one travels.
-- The strip doesn't stall. Of all the steps from one rest to the next, at most two move it by less than the difference between a large slot and a sliver, and at most one by just a unit. That needs the difference to be at least a unit for each slot.
-- Between two rests, an item's edges move at a steady rate, to within a unit. In a pattern with two slivers, an item is a sliver whenever any of it is outside the container.
+These hold for all valid options, every offset and every focus, whether or not the strip loops. The claims are in carousel.stet, focus.stet and proved.stet, and use some terms that pattern.stet and lemmas.stet define.
+
+Filling the container:
+- At every rest, the visible items and their gaps add up exactly to the container's width, and none is cut off. That needs enough items to span the container at the preferred large width. With fewer, they all keep that width, and the strip doesn't scroll.
+- Every item, including the first and the last, has a rest where all of its content shows.
+- Items never overlap, and neighbors are always exactly one gap apart. In a loop, the first item follows the last.
+- At rest, a sliver sits at each edge that has items hidden beyond it, and at both edges of a loop. That needs room for two slivers, as defined above. With room for one, it's only promised on the right.
+- At rest, the large slots are together, with the medium ones beside them and the slivers outermost.
+- A pattern with two slivers has one at each edge, and half of its medium slots on the left, rounded down. Any other starts with the large slots. Slots only leave those places near an end, when the items on their side run out.
+
+The slots' widths:
+- Slivers have the width that you asked for, and are narrower than large slots. A medium slot is strictly between the two.
+- The large slots keep the preferred width whenever it can fill the container. That's with the slivers that there's room for, and up to two medium slots that are no more than halfway from their preferred width to another size.
+- The large width is at least the preferred medium width, or the container's if that's less. The exception is where the slivers leave less than that. Then one large slot takes all that's left, which is never under the least large width.
+- There are at most two medium slots, and they go no more than halfway to another size, with three exceptions:
+  - Together they may pass halfway by what can't be divided among the large slots, which is under a unit for each of those.
+  - If every item has a large or medium slot, they may go up to the preferred large width.
+  - If the large width is an even share of the room beside the slivers, rounded up, they just make up for the rounding, and there may be more of them.
+
+Scrolling:
+- Nothing jumps. An item's edges never move farther than the scroll, or against it, apart from a loop's one jump to the back of the queue. Nor does its content, while it's in view and keeps the same focus.
+- Items come and go gradually, in a loop too: a unit of scrolling shows or hides at most a unit of one.
+- Between two rests, an item's edges move at a steady rate, to within a unit.
+- In a pattern with two slivers, an item is a sliver whenever any of it is outside the container.
+
+A press of "next", measured by how far the picture that becomes the first large one moves:
+- Rests are a large width and a gap apart. Away from the ends, and everywhere in a loop, a press moves the strip by just that much.
+- Every press moves the strip by at least a unit, until the last rest. If the pattern has more slots than the difference between its large width and a sliver, nothing more is promised near the ends, and several presses in a row may each move it by 1.
+- In any other pattern, at most two presses move it by less than that difference, and at most one by just a unit. Every press also moves it by at least the least step, unless every item has a large or medium slot. The least step is small, or even 0, if you ask for widths that are close.
+
+Cropping:
+- `visible_items` has exactly the items in view, from left to right, and none of them twice.
+- A mask stays inside its content, and is the same size as its visible rectangle, which stays inside the container.
 - With no focus, or one of 50, content is centered on its frame, and an odd unit is cropped from the right.
 - A crop starts half the frame's width to the left of the focus, rounded down. If that would reach outside the picture, it stops at that edge of the picture, so the content always covers its frame.
 - A picture whose whole frame is in the container shows its focus, to within a unit.
 - A focus changes only where that item's mask starts and where its content is, and one of 50 changes nothing.
-- A mask stays inside its content, and is the same size as its visible rectangle, which stays inside the container.
-- `visible_items` has exactly the items in view, from left to right, and none of them twice.
-- At rest, a sliver sits at each edge that has items hidden beyond it, and at both edges of a loop. That needs room for two slivers, as defined above. With room for one, it's only promised on the right.
-- At every rest, the large slots are together, with the medium ones beside them and the slivers outermost. A pattern with two slivers usually has one at each edge, and half of its medium slots on the left, rounded down. Any other usually starts with the large slots. Slots only leave those places when the items on their side run out, which they never do in a loop.
-- `nearest_rest` returns the nearest rest, and the later of two that are as near. `next_rest` and `previous_rest` return the first rest in their direction, or the end of the strip if there's none.
+
+Finding a rest:
+- `nearest_rest` returns the nearest rest, and `rest_for` the nearest one that shows all of the item. Of two that are as near, they take the later.
+- `next_rest` and `previous_rest` return the first rest in their direction, or the end of the strip if there's none.
+- These calls first take an offset beyond an end as that end, so `next_rest(-50)` skips the rest at 0. In a loop, they first move a very far offset into the first lap. Very far means more than 4,000,000,000,000,000,000 from zero.
 - `current_index` returns the first large picture at `nearest_rest`, and none only if there are no items.
+
+Looping:
 - A strip loops just when it's asked to and has more items than slots, and then it always has enough to fill the container. Asking never changes the pattern, and changes nothing if the strip doesn't loop.
 - A loop has no seam: at offsets a whole number of laps apart, every item has the same frame and mask.
 - At a loop's rests, hidden items wait in order, as slivers, beyond the right edge. The leftmost item slides to a sliver's place beyond the left edge, and at the next rest it's hidden at the back of that queue.
-- `rest_after_resize` returns a resting offset. Between two loops with the same item count and step, that's the old one's nearest rest. Otherwise it's from 0 to `max_offset()`.
-- Between any two carousels, `rest_after_resize` keeps the first large picture at `nearest_rest` as the first large one, or takes the last rest if too few follow it. Either way that picture is at full size, unless a smaller item count has removed it. If the item count, the number of large slots, their width and the gap are unchanged, a resting offset stays the same, unless the looping starts or stops, or a loop's offset is more than 4,000,000,000,000,000,000 from zero.
-- Valid options, and a focus from 0 to 100, are always accepted. Others are refused, and no call panics or overflows. A list can still be too long for memory.
+
+Resizing, between any two carousels:
+- `rest_after_resize` returns a rest where the picture that you were at is at full size, unless a smaller item count has removed it. That picture is still the first large one, or if too few follow it, the strip takes its last rest.
+- Between two loops with the same item count and step, the answer is the old one's nearest rest. Otherwise it's from 0 to `max_offset()`.
+- A resting offset stays the same if the item count, the gap, and the number and width of the large slots do. That's unless the looping starts or stops, or a loop's offset is very far.
+
+Bad input:
+- Valid options, and a focus from 0 to 100, are always accepted, and others are refused.
+- No call panics or overflows. A list can still be too long for memory.
 
 ## What's only tested
 - That the large width is the nearest possible, where it can't be the preferred one, and the tie-breaks between patterns. Both are compared with a search of every pattern that NOTES.md allows, in drawn containers up to 240 wide and at some real sizes up to 1920.
+- That an offset beyond an end shows just what that end does.
 - That a loop matches the middle of a long strip with ends. Both are proved to follow the rules above, but only a test compares them.
 - That calls take constant time. Nothing times them, but a test makes them with a billion items.
 - The wording of the errors, and the demo.
