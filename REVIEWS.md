@@ -20,3 +20,35 @@ Each follows the written rules, but could hurt a user. Unless it says otherwise,
 5. **A narrow container doesn't hint at hidden pictures.** At offset 350, a container of 215 has no sliver for the two pictures hidden on the left. One of 167 has none on either side, and looks like a single photo.
 6. **A focus near a picture's edge is off center, and can be cut off.** At offset 0, picture 3's mask starts at 160 with a focus of 95 or 100. That's the open question in NOTES.md. At offset 260, picture 0 with a focus of 0 shows 28 units from 12, so most of its frame is in view and its subject isn't.
 7. **The lists have no limit.** With a billion items, `resting_offsets()` took 5 s and 8 GB, as README.md warns. `visible_items` took 1 GB for ten million items in view.
+
+## 2027-01-08, a second look at the same code (f57bbf4)
+**No bug found.**
+
+### What I tried
+I looked where the review above didn't, from separate projects.
+- The pattern for 2.7 million options, against a new search. They had units as fine as 100ths of a pixel, containers from 4,000 to 100,000 that hold thousands of slots, or every mix of widths up to 16 in containers under 200. The winner always matched.
+- Changing one option at a time: the container by a unit, the item count, and pixels for 64ths.
+- Callers built as JavaScript and as WebAssembly, against a native one. All 150,000 cases matched, including refusals and offsets near 2^31, 2^53 and the ends of Int.
+- Misuse. A caller can't forge a `Focus` or edit a `Carousel`, and can catch and read both kinds of error. `stet release` passes.
+- A web page that keeps a `Carousel` in its state, and scrolls and resizes it in the simulated browser.
+- 140 of the demo's drawings. Each is well-formed XML, and every picture covers its clip. I had no real browser, so I didn't look at the page or the drawings.
+
+### Gaps, for the owner to decide
+Each follows the written rules, but could hurt a user. The gap between pictures is 8.
+
+1. **The row can flicker between two layouts as a window is resized.** Take 20 pictures, a large width of 120 and slivers of 56. From a container of 365 to one of 397, every unit switches between one large slot and two:
+
+   | Container | Row at offset 0 |
+   |-|-|
+   | 382 | 123, 123, 56, 56 |
+   | 383 | 143, 104, 56, 56 |
+   | 384 | 124, 124, 56, 56 |
+   | 385 | 97, 72, 72, 56, 56 |
+   | 386 | 125, 125, 56, 56 |
+
+   - Rule 9 asks for this, since it rules out a row such as 125, 124, 56, 56. The ticket that brought it in gives the rows for 366 and 367, but doesn't mention dragging through them.
+   - With five pictures that are asked to loop, the strip loops at 384, 386 and so on to 396, and not at the odd widths between. So banners on a timer stop or go on by whether the window's width is odd.
+   - A user at the last picture in 367 who widens the window by two units is left at picture 18, with the last one a sliver.
+   - From 320 to 1920, 70 containers have a different number of large slots from both of their neighbors, which agree. In 64ths of a pixel, 49 still do. So do 35 with 120 and 40, and 49 with 160 and 56, but none with 200 and 40.
+2. **Some page dots never light.** With 8 pictures, a large width of 200, slivers of 40 and a container of 1000, there are three large slots. `current_index` is 5 at the last rest, so the dots of pictures 6 and 7 never light. Tapping one by `rest_for` can also light another: from offset 0, picture 3's dot leads to 208, where `current_index` is 1, and picture 2's changes nothing. README.md offers `current_index` for page dots, but doesn't say to draw one for each rest, and go to it by `step()`.
+3. **A container of no width is refused.** That's the width that a hidden or collapsed panel often reports. A caller that makes a new `Carousel` on each resize, as README.md says to, gets `InvalidOptions` there, and a program that passes it on, as the examples do, ends.
