@@ -1,7 +1,7 @@
 # Notes
 
 ## Open questions
-- What should a focus near a picture's edge show? Centered on it, the crop would reach outside the picture, against rule 5: a sliver of 40 with a focus of 0 would start at -20, and a picture at full size has no room to move at all. For now rule 5 wins, and the crop stops at the picture's edge, so the focus shows but is off center. That's judged by the whole frame, even if the container's edge hides the part that would be outside the picture, since that edge is only to cut the frame off.
+None.
 
 ## Rules that must always hold
 1. Wherever the carousel rests, the items and gaps fill my container exactly, if I have enough items. That's as many as would span the container at the preferred large width, with their gaps.
@@ -32,4 +32,5 @@
 - A hidden item rests at a sliver's width, and slides in or out at that width. At an edge that has no sliver, it grows from that width as it slides in, and shrinks to it as it slides out.
 - Rests are evenly spaced, so near the ends, where the pattern shifts, items move more slowly than the scroll.
 - A resize that also changes the gap or the item count keeps the place by the picture's index, and the strip takes its last rest, or its first lap's, if that picture is gone. Rests are a large width and a gap apart, so a new gap moves the offset even if the large slots are the same. Rule 7 is for a picture that's still there, and its second sentence for the same item count and gap.
+- A crop stops at its picture's edge, so a focus near that edge is off center. That's judged by the whole frame, even if the container's edge hides the part that would be outside the picture.
 - A carousel with no items shows nothing, and has one rest, at 0. It's at no picture, so a resize from it leads to 0, even if the new one loops.
