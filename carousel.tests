@@ -601,6 +601,41 @@ test "a resize to or from a loop matches a search for the picture" (a: Sample, b
   }
 }
 
+fn thumbnails_in(container_width: Int) -> Carousel {
+  Carousel(Options { ..thumbnails, container_width })
+}
+
+test "the row keeps one large slot through a drag, apart from an exact fit" {
+  for width in 360..=383 {
+    expect widths_in_view(thumbnails_in(width), 0)
+      == if width == 376 { [120, 120, 56, 56] } else { [width - 240, 104, 56, 56] }
+  }
+
+  for width in 385..=403 {
+    expect widths_in_view(thumbnails_in(width), 0) == [width - 288, 72, 72, 56, 56]
+  }
+}
+
+test "five pictures don't start and stop looping through a drag" {
+  options = Options { ..thumbnails, item_count: 5, loops: true }
+  for container_width in 360..=383 {
+    expect Carousel(Options { ..options, container_width }).lap() is not none
+  }
+
+  for container_width in 385..=403 {
+    expect Carousel(Options { ..options, container_width }).lap() is none
+  }
+}
+
+test "widening a unit at a time stays at the last picture" {
+  expect thumbnails_in(367).max_offset() == 2565
+  expect thumbnails_in(368).rest_after_resize(thumbnails_in(367), 2565) == 2584
+  expect thumbnails_in(369).rest_after_resize(thumbnails_in(368), 2584) == 2603
+
+  (width, offset) = each((367, 2565), (368, 2584), (369, 2603))
+  expect thumbnails_in(width).current_index(offset) == 19
+}
+
 // Where a picture's mask starts, how wide it is, and where its content is.
 fn crop(carousel: Carousel, index: Int, offset: Int, focus: Int) -> (Int, Int, Int) {
   item = carousel.item(index, offset, Focus(focus)) else panic("the picture isn't in view")

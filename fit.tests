@@ -121,6 +121,11 @@ test "a row with no medium slot has no tiny step" {
   expect widths(Options { ..thumbnails, container_width: 366 }) == [115, 115, 56, 56]
 }
 
+test "several large slots need a medium one, unless they have the preferred width" {
+  expect widths(Options { ..thumbnails, container_width: 498 }) == [125, 125, 104, 56, 56]
+  expect widths(Options { ..thumbnails, container_width: 504 }) == [120, 120, 120, 56, 56]
+}
+
 test "a medium width near the large one makes the least step small" {
   options = Options { ..thumbnails, medium_width: 110 }
   expect widths(Options { ..options, container_width: 371 }) == [120, 115, 56, 56]
