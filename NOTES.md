@@ -18,6 +18,7 @@ None.
 12. Every rest of a looping strip fills my container exactly, with a sliver at each edge if there's room for two, and every picture can rest at full size.
 13. A picture whose whole frame is in my container shows its focus, to within a unit.
 14. A focus only changes which part of that picture shows. Frames, visible rectangles and rests stay the same.
+15. Outside rule 9's two exemptions, several large slots have a medium one with them, or else my preferred width.
 
 ## Other rules
 - Too few items to fill the container keep the preferred large width, start at the left edge and don't scroll.

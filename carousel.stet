@@ -176,6 +176,16 @@ pub fn Carousel.new(options: Options) -> Carousel fails InvalidOptions {
     }
   }
 
+  // With the same two exemptions, several large slots have a medium one or the preferred width.
+  claim if succeeds {
+    pattern = result.pattern
+    if pattern.large_count > 1
+        and pattern.large_count + pattern.medium_count < options.item_count
+        and pattern.slot_count() <= pattern.large_width - options.small_width {
+      pattern.medium_count > 0 or pattern.large_width == options.large_width
+    }
+  }
+
   request = options.checked()
   prove hints == fit.wanted_slivers(request)
   prove every larges in 1..=options.item_count {

@@ -636,6 +636,33 @@ test "widening a unit at a time stays at the last picture" {
   expect thumbnails_in(width).current_index(offset) == 19
 }
 
+// This says nothing of how a pattern is chosen, so it would notice any rule that caused a flicker.
+test "only an exact fit differs from both neighboring containers, from a phone to a desktop" {
+  (large_width, small_width) = each((120, 56), (120, 40), (160, 56), (186, 56), (200, 40))
+  unit = each(1, 64)
+  options = Options {
+    ..phone,
+    item_count: each(5, 8, 20),
+    large_width: large_width * unit,
+    small_width: small_width * unit,
+    gap: 8 * unit,
+    loops: true,
+  }
+
+  carousels = List.filled_by(1680 * unit, n => {
+    Carousel(Options { ..options, container_width: 240 * unit + n })
+  })
+
+  // What a user would notice is the number of large slots, and whether the strip loops.
+  looks = carousels.map(carousel => (carousel.pattern.large_count, carousel.lap() is none))
+  for n in 1..looks.size - 1 {
+    if looks[n - 1] == looks[n + 1] and looks[n] != looks[n - 1] {
+      pattern = carousels[n].pattern
+      expect pattern.medium_count == 0 and pattern.large_width == options.large_width
+    }
+  }
+}
+
 // Where a picture's mask starts, how wide it is, and where its content is.
 fn crop(carousel: Carousel, index: Int, offset: Int, focus: Int) -> (Int, Int, Int) {
   item = carousel.item(index, offset, Focus(focus)) else panic("the picture isn't in view")

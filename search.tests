@@ -37,7 +37,7 @@ pub fn choices(options: Options) -> List<Choice> {
           // They share what's left as evenly as they can, with the wider ones first.
           medium_widths = List.filled_by(mediums, i => (left_over + mediums - 1 - i) / mediums)
           choice = Choice { slivers, larges, large_width, medium_widths }
-          if is_allowed(options, choice) and has_no_tiny_step(options, as_shown(options, choice)) {
+          if is_allowed(options, choice) and may_be_shown(options, as_shown(options, choice)) {
             found.push(choice)
           }
         }
@@ -75,11 +75,14 @@ fn is_allowed(options: Options, choice: Choice) -> Bool {
       < widths.size * widest + choice.larges
 }
 
-// Rule 9, and its two exemptions.
-fn has_no_tiny_step(options: Options, shown: Choice) -> Bool {
+// Rules 9 and 15, and their two exemptions.
+fn may_be_shown(options: Options, shown: Choice) -> Bool {
   slots = shown.larges + shown.medium_widths.size
   difference = shown.large_width - options.small_width
   if slots == options.item_count or slots + shown.slivers > difference { return true }
+  if shown.medium_widths.is_empty() {
+    return shown.larges == 1 or shown.large_width == options.large_width
+  }
 
   least_step = min((options.large_width - preferred_medium(options)) / 2, difference / 4)
   not shown.medium_widths.any(width => shown.large_width - width < least_step)
