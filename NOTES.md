@@ -1,7 +1,7 @@
 # Notes
 
 ## Open questions
-None.
+- Should a long row also be kept from differing from both neighboring containers? Rule 15 doesn't cover one that has medium slots. With 20 pictures, widths of 64 and 48 and a gap of 8, containers of 820, 821 and 822 have nine large slots, then eight, then nine, since only 821 takes two medium slots. For now the nearest pattern still wins there.
 
 ## Rules that must always hold
 1. Wherever the carousel rests, the items and gaps fill my container exactly, if I have enough items. That's as many as would span the container at the preferred large width, with their gaps.

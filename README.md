@@ -71,6 +71,10 @@ The large width gives way instead. With widths of 120 and 56 and a gap of 8, a c
 - one in which every item has a large or medium slot, since the items only just overflow and there's nothing to miss;
 - one with more slots, counting slivers, than the difference between its large width and a sliver.
 
+So that the row doesn't flicker as a window is dragged, a pattern with several large slots and no medium one is only used if its large width is the preferred one. The same two kinds are exempt. This can take the large width farther from yours: with those widths, a container of 366 shows 126, 104, 56, 56, and not 115, 115, 56, 56.
+
+An exact fit at the preferred width may still differ from both neighboring containers. So 376 shows 120, 120, 56, 56, though 375 and 377 have one large slot. An exempt pattern may differ too, and so may a long row in which a few units decide between one medium slot and two.
+
 After a resize, make a new Carousel, and keep the user's place with `offset = resized.rest_after_resize(strip, offset)`. The place is the picture `strip.current_index(offset)`, and it's the first large one afterward too. If too few pictures follow it for that, the strip takes its last rest, and that's the place from then on.
 
 ## Cropping around a subject
@@ -154,6 +158,7 @@ Filling the container:
 The slots' widths:
 - Slivers have the width that you asked for, and are narrower than large slots. A medium slot is strictly between the two.
 - The large slots keep the preferred width whenever it can fill the container. That's with the slivers that there's room for, and up to two medium slots that are no more than halfway from their preferred width to another size.
+- Several large slots have a medium one with them, or else the preferred width. That's unless every item has a large slot, or there are more slots than the difference between the large width and a sliver.
 - The large width is at least the preferred medium width, or the container's if that's less. The exception is where the slivers leave less than that. Then one large slot takes all that's left, which is never under the least large width.
 - There are at most two medium slots, and they go no more than halfway to another size, with three exceptions:
   - Together they may pass halfway by what can't be divided among the large slots, which is under a unit for each of those.
@@ -201,6 +206,7 @@ Bad input:
 
 ## What's only tested
 - That the large width is the nearest possible, where it can't be the preferred one, and the tie-breaks between patterns. Both are compared with a search of every pattern that NOTES.md allows, in drawn containers up to 240 wide and at some real sizes up to 1920.
+- That the row doesn't flicker. For five pairs of widths, in pixels and in 64ths, a test tries every container from 240 to 1920. Only an exact fit differs from both neighbors, in its number of large slots or in whether it loops.
 - That an offset beyond an end shows just what that end does.
 - That a loop matches the middle of a long strip with ends. Both are proved to follow the rules above, but only a test compares them.
 - That calls take constant time. Nothing times them, but a test makes them with a billion items.

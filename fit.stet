@@ -81,7 +81,7 @@ pub fn best_pattern(request: Request) -> Pattern {
       and result.gap == request.gap
   }
 
-  claim not has_tiny_step(request, result)
+  claim not has_tiny_step(request, result) and not lacks_a_medium(request, result)
   claim every mediums in 0..=2 { keeps_large_width_if_it_can(request, result, mediums) }
 
   if not has_enough_items(request) {
@@ -153,14 +153,28 @@ fn with_shortfall_in_one_slot(request: Request, pattern: Pattern) -> Pattern {
 // Where a medium slot crosses the large ones, the strip only moves by the difference in their
 // widths. Under the least step, that looks like the end of the strip.
 pub fn has_tiny_step(request: Request, pattern: Pattern) -> Bool {
-  spread = pattern.large_width - request.small_width
-  only_just_overflows = pattern.large_count + pattern.medium_count == request.item_count
-  if pattern.medium_count == 0 or only_just_overflows or pattern.slot_count() > spread {
-    return false
-  }
+  if pattern.medium_count == 0 or may_have_tiny_steps(request, pattern) { return false }
 
+  spread = pattern.large_width - request.small_width
   least_step = min((request.large_width - request.medium_width) / 2, spread / 4)
   pattern.large_width - (pattern.medium_width + pattern.medium_extra) < least_step
+}
+
+// Several large slots only fill a container by themselves if they divide its room exactly. A unit
+// less would leave a tiny step, so such a row would come and go during a resize. That's only worth
+// it for the preferred width.
+pub fn lacks_a_medium(request: Request, pattern: Pattern) -> Bool {
+  pattern.large_count > 1
+    and pattern.medium_count == 0
+    and pattern.large_width != request.large_width
+    and not may_have_tiny_steps(request, pattern)
+}
+
+// The least step's two exemptions: the items only just overflow, or the sizes are too close for
+// this many slots.
+fn may_have_tiny_steps(request: Request, pattern: Pattern) -> Bool {
+  pattern.large_count + pattern.medium_count == request.item_count
+    or pattern.slot_count() > pattern.large_width - request.small_width
 }
 
 // Lower is better. The large width matters most, then having a medium slot, and then its width.
@@ -237,8 +251,8 @@ fn candidate(request: Request, slivers: UpToTwo, slots: Int, mediums: UpToTwo) -
 }
 
 // Gives the medium slots exactly what the others leave. Returns none if they wouldn't be between
-// the other sizes or would leave a tiny step, or if the large slots are narrower than the preferred
-// medium width.
+// the other sizes or would leave a tiny step, or if the large slots lack a medium one or are
+// narrower than the preferred medium width.
 fn with_mediums(
   request: Request,
   slivers: UpToTwo,
@@ -258,7 +272,7 @@ fn with_mediums(
   pattern = without_mediums(request, slivers, larges, large_width)
   left_over = room(request, slivers, larges + mediums) - larges * large_width
   if mediums == 0 {
-    return if left_over == 0 { pattern } else { none }
+    return if left_over == 0 and not lacks_a_medium(request, pattern) { pattern } else { none }
   }
 
   medium_width = left_over / mediums

@@ -118,12 +118,21 @@ test "the large width gives way, where a medium slot would be within the least s
 }
 
 test "a row with no medium slot has no tiny step" {
-  expect widths(Options { ..thumbnails, container_width: 366 }) == [115, 115, 56, 56]
+  expect widths(Options { ..thumbnails, container_width: 376 }) == [120, 120, 56, 56]
 }
 
 test "several large slots need a medium one, unless they have the preferred width" {
   expect widths(Options { ..thumbnails, container_width: 498 }) == [125, 125, 104, 56, 56]
   expect widths(Options { ..thumbnails, container_width: 504 }) == [120, 120, 120, 56, 56]
+}
+
+test "large slots need no medium one if there are more slots than one is wider than a sliver" {
+  options = Options { ..thumbnails, large_width: 60, small_width: 48, gap: 0 }
+  expect widths(Options { ..options, container_width: 828 }) == List.filled(12, 61) + [48, 48]
+
+  // Eleven of 61 would fit too, but that makes just 13 slots.
+  expect widths(Options { ..options, container_width: 767 })
+    == List.filled(9, 62) + [57, 56, 48, 48]
 }
 
 test "a medium width near the large one makes the least step small" {
@@ -153,7 +162,7 @@ test "too few items keep their preferred width" {
 }
 
 // Tries every pattern that has two slivers, and up to two equal medium slots that give way by no
-// more than they should.
+// more than they should. It leaves out those that rule 15 does.
 test "a search finds no large width that's nearer to the preferred one" (sample: Sample) {
   request = sample.options().checked()
   error = (best_pattern(request).large_width - request.large_width).abs()
@@ -168,6 +177,11 @@ test "a search finds no large width that's nearer to the preferred one" (sample:
         gaps = (larges + mediums + 1) * request.gap
         rest = request.container_width - gaps - 2 * request.small_width - mediums * medium
         large = rest / larges
+        is_exempt = larges + 2 > large - request.small_width
+        if mediums == 0 and larges > 1 and large != request.large_width and not is_exempt {
+          continue
+        }
+
         if rest % larges == 0 and large > medium and large >= request.medium_width {
           expect error <= (large - request.large_width).abs()
         }
