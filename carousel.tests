@@ -22,6 +22,17 @@ test "an item is brought to full size by the shortest scroll" {
   expect carousel.rest_for(each(-1, 8)) is none
 }
 
+test "after a pull past an end, the way back leads to that end" {
+  carousel = Carousel(phone)
+  expect carousel.next_rest(each(-50, -1, Int.min_value())) == 0
+  expect carousel.previous_rest(each(1457, 1506, Int.max_value())) == 1456
+  expect carousel.next_rest(0) == 208 and carousel.previous_rest(1456) == 1248
+  expect carousel.next_rest(1506) == 1456 and carousel.previous_rest(-50) == 0
+
+  looping = Carousel(Options { ..phone, loops: true })
+  expect looping.next_rest(-50) == 0 and looping.previous_rest(-50) == -208
+}
+
 test "the nearest, next and previous rests match a search of them all" (sample: Sample) {
   carousel = Carousel(sample.options())
   rests = carousel.resting_offsets()
