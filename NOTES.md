@@ -19,6 +19,7 @@
 13. A picture whose whole frame is in my container shows its focus, to within a unit.
 14. A focus only changes which part of that picture shows. Frames, visible rectangles and rests stay the same.
 15. Outside rule 9's two exemptions, several large slots have a medium one with them, or else my preferred width.
+16. Wherever there's a rest in the direction that I flick, I get the first one, even from beyond an end. A loop's offset that's more than 4,000,000,000,000,000,000 from zero is first moved into the first lap.
 
 ## Other rules
 - Too few items to fill the container keep the preferred large width, start at the left edge and don't scroll.

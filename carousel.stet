@@ -436,7 +436,7 @@ pub fn Carousel.nearest_rest(self, offset: Int) -> Int {
 
 // The first resting offset after this offset, or the strip's end if there's none.
 pub fn Carousel.next_rest(self, offset: Int) -> Int {
-  spec from = if @loops { @brought_near(offset) } else { offset.clamp(0, @max_offset()) }
+  spec from = @brought_near(offset)
   claim @rests_at(result)
   claim if @loops or from < @max_offset() { result > from } else { result == @max_offset() }
   claim every rest: Int {
@@ -452,7 +452,7 @@ pub fn Carousel.next_rest(self, offset: Int) -> Int {
 
 // The last resting offset before this offset, or the strip's start if there's none.
 pub fn Carousel.previous_rest(self, offset: Int) -> Int {
-  spec from = if @loops { @brought_near(offset) } else { offset.clamp(0, @max_offset()) }
+  spec from = @brought_near(offset)
   claim @rests_at(result)
   claim if @loops or from > 0 { result < from } else { result == 0 }
   claim every rest: Int {

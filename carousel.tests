@@ -37,11 +37,10 @@ test "the nearest, next and previous rests match a search of them all" (sample: 
   carousel = Carousel(sample.options())
   rests = carousel.resting_offsets()
   end = carousel.max_offset()
-  for offset in -2..=end + 2 {
+  for offset in -2 * carousel.step()..=end + 2 * carousel.step() {
     expect carousel.nearest_rest(offset) == rests.min_by(rest => ((rest - offset).abs(), -rest))
-    expect carousel.next_rest(offset) == (rests.first_where(rest => rest > max(offset, 0)) else end)
-    expect carousel.previous_rest(offset)
-      == (rests.last_where(rest => rest < min(offset, end)) else 0)
+    expect carousel.next_rest(offset) == (rests.first_where(rest => rest > offset) else end)
+    expect carousel.previous_rest(offset) == (rests.last_where(rest => rest < offset) else 0)
   }
 }
 
