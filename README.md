@@ -57,7 +57,9 @@ Lengths are whole numbers in any unit, so that they add up exactly. For motion f
 | `rest_after_resize(previous, offset)` | The rest that keeps the user's place, when this carousel replaces `previous` |
 | `pattern` | How many slots there are of each size, and their widths |
 
-An offset beyond an end is taken as that end, unless the strip loops. The two lists take time in proportion to their length, and everything else takes constant time.
+An offset beyond an end is taken as that end, unless the strip loops. But `next_rest` and `previous_rest` start from the offset itself, so after a pull past an end, a flick back leads to that end.
+
+The two lists take time in proportion to their length, and everything else takes constant time.
 
 The lists have no limit. `resting_offsets()` takes 8 bytes of memory for each rest, and there's about one rest for each item, so a billion items would need 8 GB. With a huge count, work the rests out from `step()` and `max_offset()` instead.
 
@@ -186,8 +188,8 @@ Cropping:
 
 Finding a rest:
 - `nearest_rest` returns the nearest rest, and `rest_for` the nearest one that shows all of the item. Of two that are as near, they take the later.
-- `next_rest` and `previous_rest` return the first rest in their direction, or the end of the strip if there's none.
-- These calls first take an offset beyond an end as that end, so `next_rest(-50)` skips the rest at 0. In a loop, they first move a very far offset into the first lap. Very far means more than 4,000,000,000,000,000,000 from zero.
+- `next_rest` and `previous_rest` return the first rest in their direction, even from beyond an end, or the end of the strip if there's none.
+- In a loop, these calls first move a very far offset into the first lap. Very far means more than 4,000,000,000,000,000,000 from zero.
 - `current_index` returns the first large picture at `nearest_rest`, and none only if there are no items.
 
 Looping:

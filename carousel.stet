@@ -2,8 +2,8 @@
 // as the strip scrolls.
 //
 // A Carousel holds no scroll position. The caller keeps an offset, which runs from 0 to
-// `max_offset()`. Any other offset is taken as the nearer of those two, unless the strip loops.
-// Then it has no ends, and every offset counts.
+// `max_offset()`. Any other offset shows the same as the nearer of those two, unless the strip
+// loops. Then it has no ends, and every offset counts.
 
 pub module
 
@@ -447,6 +447,7 @@ pub fn Carousel.next_rest(self, offset: Int) -> Int {
     return (@search_start(offset).floor_div(@step()) + 1) * @step()
   }
 
+  if offset < 0 { return 0 }
   min(@stop_behind(offset) + 1, @last_stop()) * @step()
 }
 
@@ -463,7 +464,8 @@ pub fn Carousel.previous_rest(self, offset: Int) -> Int {
     return (@search_start(offset) - 1).floor_div(@step()) * @step()
   }
 
-  max(@within_strip(offset) - 1, 0) / @step() * @step()
+  if offset <= 0 { return 0 }
+  @stop_behind(offset - 1) * @step()
 }
 
 // The resting offset nearest to `from` at which an item is at full size. A tie goes to the later
