@@ -535,6 +535,12 @@ pub fn Carousel.current_index(self, offset: Int) -> Int? {
   if @item_count == 0 { none } else { @index_at(@nearest_stop(offset)) }
 }
 
+// How many page dots to draw. The one that's lit is `current_index`.
+pub fn Carousel.dot_count(self) -> Int { @item_count }
+
+// Where a tap on a page dot leads. It's none if there's no such dot.
+pub fn Carousel.rest_for_dot(self, dot: Int, from: Int) -> Int? { @rest_for(dot, from) }
+
 // The offset that keeps the user's place, when this carousel replaces one that was at `offset`.
 // The place is the first large item at the nearest rest. It's the first large one here too, unless
 // too few items follow it, and then the strip takes its last rest (its first lap's, if it loops).

@@ -776,3 +776,30 @@ test "the largest options are cropped around a focus" {
   expect [0, 99, 100].map(focus => crop(carousel, most - 1, 0, focus).0)
     == [0, 989_999_995, 999_999_994]
 }
+
+// It has three large slots.
+const desktop = Options { ..phone, container_width: 1000 }
+
+test "there's a page dot for each rest, and a tap lights it" {
+  carousel = Carousel(desktop)
+  from = each(0, -50, 700, 1040, Int.min_value(), Int.max_value())
+  (dot, rest) = each((3, 624), (2, 416), (5, 1040))
+  expect carousel.rest_for_dot(dot, from) == rest and carousel.current_index(rest) == dot
+  expect carousel.dot_count() == 6 and carousel.rest_for_dot(each(-1, 6), from) is none
+}
+
+test "a strip that doesn't scroll has one page dot, or none if it has no pictures" {
+  two = Carousel(Options { ..desktop, item_count: 2 })
+  expect two.dot_count() == 1 and two.rest_for_dot(0, from: 500) == 0
+
+  empty = Carousel(Options { ..desktop, item_count: 0, loops: each(false, true) })
+  expect empty.dot_count() == 0 and empty.rest_for_dot(0, from: 0) is none
+}
+
+test "in a loop, a page dot leads the shorter way around, and a tie goes to the greater offset" {
+  carousel = Carousel(Options { ..desktop, loops: true })
+  expect carousel.dot_count() == 8
+  expect [0, 2, 7, 4].map(dot => carousel.rest_for_dot(dot, from: 3328)) == [3328, 3744, 3120, 4160]
+  expect carousel.rest_for_dot(4, from: 3327) == 2496
+  expect carousel.rest_for_dot(each(-1, 8), from: 3328) is none
+}
