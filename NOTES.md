@@ -20,6 +20,7 @@
 14. A focus only changes which part of that picture shows. Frames, visible rectangles and rests stay the same.
 15. Outside rule 9's two exemptions, several large slots have a medium one with them, or else my preferred width.
 16. Wherever there's a rest in the direction that I flick, I get the first one, even from beyond an end. A loop's offset that's more than 4,000,000,000,000,000,000 from zero is first moved into the first lap.
+17. Tapping any page dot lights that dot.
 
 ## Other rules
 - Too few items to fill the container keep the preferred large width, start at the left edge and don't scroll.

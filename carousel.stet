@@ -531,15 +531,35 @@ pub fn Carousel.current_index(self, offset: Int) -> Int? {
     0 <= index < @item_count and @is_first_large(index, @nearest_rest(offset))
   }
 
+  claim if result is some(index) { index < @dot_count() }
+
   proof large_slots_start_at_the_stop(self, @nearest_stop(offset))
   if @item_count == 0 { none } else { @index_at(@nearest_stop(offset)) }
 }
 
-// How many page dots to draw. The one that's lit is `current_index`.
-pub fn Carousel.dot_count(self) -> Int { @item_count }
+// How many page dots to draw. There's one for each rest, or for each of the first lap's in a loop,
+// and none if there are no items. The one that's lit is `current_index`.
+pub fn Carousel.dot_count(self) -> Int {
+  claim if @item_count == 0 { result == 0 } else { (result - 1) * @step() == @max_offset() }
 
-// Where a tap on a page dot leads. It's none if there's no such dot.
-pub fn Carousel.rest_for_dot(self, dot: Int, from: Int) -> Int? { @rest_for(dot, from) }
+  @item_count
+}
+
+// Where a tap on a page dot leads, which is the rest nearest to `from` at which that dot is lit. A
+// tie goes to the later one. It's none if there's no such dot.
+pub fn Carousel.rest_for_dot(self, dot: Int, from: Int) -> Int? {
+  claim (result is not none) == (0 <= dot < @dot_count())
+  claim if result is some(offset) { @rests_at(offset) and @current_index(offset) == dot }
+  claim if result is some(offset) {
+    every rest: Int {
+      if @rests_at(rest) and @current_index(rest) == dot {
+        is_preferred(offset, over: rest, from: @brought_near(from))
+      }
+    }
+  }
+
+  @rest_for(dot, from)
+}
 
 // The offset that keeps the user's place, when this carousel replaces one that was at `offset`.
 // The place is the first large item at the nearest rest. It's the first large one here too, unless

@@ -531,6 +531,7 @@ test "only an offset that's very far from zero is moved into the first lap" {
   expect carousel.next_rest(offset) == carousel.next_rest(moved)
   expect carousel.previous_rest(offset) == carousel.previous_rest(moved)
   expect carousel.rest_for(3, from: offset) == carousel.rest_for(3, from: moved)
+  expect carousel.rest_for_dot(3, from: offset) == carousel.rest_for_dot(3, from: moved)
   expect carousel.current_index(offset) == carousel.current_index(moved)
 }
 
@@ -552,6 +553,9 @@ test "the largest options loop, at any offset" {
   expect used_width(carousel, offset) == most
   expect carousel.item(index, offset)?.visible.width == carousel.pattern.large_width
   expect carousel.previous_rest(from) < carousel.next_rest(from)
+
+  tapped = carousel.rest_for_dot(index, from) else panic("the dot exists")
+  expect carousel.dot_count() == most and carousel.current_index(tapped) == index
 }
 
 fn banners_in(container_width: Int, item_count: Int = 8) -> Carousel {
@@ -802,4 +806,19 @@ test "in a loop, a page dot leads the shorter way around, and a tie goes to the 
   expect [0, 2, 7, 4].map(dot => carousel.rest_for_dot(dot, from: 3328)) == [3328, 3744, 3120, 4160]
   expect carousel.rest_for_dot(4, from: 3327) == 2496
   expect carousel.rest_for_dot(each(-1, 8), from: 3328) is none
+}
+
+test "the page dots match a search of the rests that light them" (sample: Sample) {
+  carousel = each(Carousel(sample.options()), sample.looping())
+  lap = carousel.lap() else 0
+  rests = [-2, -1, 0, 1, 2].flat_map(n => carousel.resting_offsets().map(rest => n * lap + rest))
+  expect Set.of(rests.filter_map(rest => carousel.current_index(rest)))
+    == Set.of(List.filled_by(carousel.dot_count(), dot => dot))
+
+  for dot in -1..=carousel.item_count {
+    lit = rests.filter(rest => carousel.current_index(rest) == dot)
+    for from in -lap - 2..=max(lap, carousel.max_offset()) + 2 {
+      expect carousel.rest_for_dot(dot, from) == lit.min_by(rest => ((rest - from).abs(), -rest))
+    }
+  }
 }
