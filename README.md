@@ -52,7 +52,9 @@ Lengths are whole numbers in any unit, so that they add up exactly. For motion f
 | `nearest_rest(offset)` | Where to settle after a drag |
 | `next_rest(offset)`, `previous_rest(offset)` | Where a flick or an arrow key leads |
 | `rest_for(index, from: offset)` | The nearest rest with that item at full size |
-| `current_index(offset)` | The picture that the strip is at, for page dots. That's the first large one at the nearest rest, or none if there are no items |
+| `current_index(offset)` | The picture that the strip is at. That's the first large one at the nearest rest, or none if there are no items |
+| `dot_count()` | How many page dots to draw |
+| `rest_for_dot(dot, from: offset)` | Where a tap on a page dot leads |
 | `lap()` | The length of a lap, or none if the strip doesn't loop |
 | `rest_after_resize(previous, offset)` | The rest that keeps the user's place, when this carousel replaces `previous` |
 | `pattern` | How many slots there are of each size, and their widths |
@@ -78,6 +80,40 @@ So that the row doesn't flicker as a window is dragged, a pattern with several l
 An exact fit at the preferred width may still differ from both neighboring containers. So 376 shows 120, 120, 56, 56, though 375 and 377 have one large slot. An exempt pattern may differ too, and so may a long row in which a few units decide between one medium slot and two.
 
 After a resize, make a new Carousel, and keep the user's place with `offset = resized.rest_after_resize(strip, offset)`. The place is the picture `strip.current_index(offset)`, and it's the first large one afterward too. If too few pictures follow it for that, the strip takes its last rest, and that's the place from then on.
+
+## Page dots
+Draw `dot_count()` dots, numbered from 0, and light the one at `current_index(offset)`. When one is tapped, go to `rest_for_dot(dot, from: offset)`, which is the nearest rest at which it's lit, or none if there's no such dot.
+
+```stet
+import me/carousel { Carousel, Options }
+
+fn main() {
+  strip = Carousel(Options {
+    item_count: 8,
+    container_width: 1000,
+    item_height: 120,
+    large_width: 200,
+    small_width: 40,
+    gap: 8,
+  })
+
+  var offset = 0
+  for tapped in [3, 2, 5] {
+    if strip.rest_for_dot(tapped, from: offset) is some(rest) { offset = rest }
+
+    lit = strip.current_index(offset)
+    dots = List.filled_by(strip.dot_count(), dot => if dot == lit { "*" } else { "." })
+    Console.print("{dots.join(" ")}  at {offset}")
+  }
+}
+```
+```text
+. . . * . .  at 624
+. . * . . .  at 416
+. . . . . *  at 1040
+```
+
+There's a dot for each rest, or for each of the first lap's in a loop, and none if there are no items. That's fewer than the pictures if a strip with ends has several large slots, since its last rest shows several at full size.
 
 ## Cropping around a subject
 A picture is cropped around its middle, unless you give `item` its *focus* when you draw it. That's a whole percentage of its width, from 0 at its left edge to 100 at its right. `Focus(percent)` fails with `InvalidFocus` for any other number.
@@ -130,7 +166,7 @@ What it shows:
 - Hidden pictures wait in order, as slivers, beyond the right edge. One that leaves on the left joins the back of that queue when the strip reaches the rest at which it's gone, and scrolling back reverses that. That's the only jump.
 
 Where it rests:
-- Each answer is near the offset that you gave, in whatever lap, so you can animate to it. `nearest_rest`, `next_rest` and `previous_rest` go on past both ends, and `rest_for` takes the shorter way around. Ties go to the greater offset.
+- Each answer is near the offset that you gave, in whatever lap, so you can animate to it. `nearest_rest`, `next_rest` and `previous_rest` go on past both ends, and `rest_for` and `rest_for_dot` take the shorter way around. Ties go to the greater offset.
 - So that nothing overflows, an offset more than 4,000,000,000,000,000,000 from zero is first moved by whole laps into the first lap.
 - `resting_offsets()` has the first lap's rests, one for each picture, and `max_offset()` is the last of those.
 
@@ -189,8 +225,10 @@ Cropping:
 Finding a rest:
 - `nearest_rest` returns the nearest rest, and `rest_for` the nearest one that shows all of the item. Of two that are as near, they take the later.
 - `next_rest` and `previous_rest` return the first rest in their direction, even from beyond an end, or the end of the strip if there's none.
+- `rest_for_dot` returns the nearest rest at which that dot is lit, or the later of two. So tapping any dot lights it.
 - In a loop, these calls first move a very far offset into the first lap. Very far means more than 4,000,000,000,000,000,000 from zero.
-- `current_index` returns the first large picture at `nearest_rest`, and none only if there are no items.
+- `current_index` returns the first large picture at `nearest_rest`, and none only if there are no items. That's always one of the page dots.
+- There's a page dot for each rest, or for each of the first lap's in a loop, and none if there are no items.
 
 Looping:
 - A strip loops just when it's asked to and has more items than slots, and then it always has enough to fill the container. Asking never changes the pattern, and changes nothing if the strip doesn't loop.
@@ -213,4 +251,4 @@ Bad input:
 - That a loop matches the middle of a long strip with ends. Both are proved to follow the rules above, but only a test compares them.
 - That calls take constant time. Nothing times them, but a test makes them with a billion items.
 - The wording of the errors, and the demo.
-- The two examples above. test/readme.sh runs each in a new project, and compares its output with what's shown here.
+- The examples above. test/readme.sh runs each in a new project, and compares its output with what's shown here.

@@ -523,8 +523,8 @@ fn Carousel.looping_rest_for(self, index: Count, from: Int) -> Int {
   if start - behind < ahead - start { behind } else { ahead }
 }
 
-// The item that the strip is at, as for page dots. That's the first large one at the nearest rest,
-// or none if there are no items.
+// The item that the strip is at, which is also the page dot that's lit. That's the first large one
+// at the nearest rest, or none if there are no items.
 pub fn Carousel.current_index(self, offset: Int) -> Int? {
   claim (result is none) == (@item_count == 0)
   claim if result is some(index) {
@@ -542,7 +542,7 @@ pub fn Carousel.current_index(self, offset: Int) -> Int? {
 pub fn Carousel.dot_count(self) -> Int {
   claim if @item_count == 0 { result == 0 } else { (result - 1) * @step() == @max_offset() }
 
-  @item_count
+  if @item_count == 0 { 0 } else { @last_stop() + 1 }
 }
 
 // Where a tap on a page dot leads, which is the rest nearest to `from` at which that dot is lit. A
@@ -558,7 +558,25 @@ pub fn Carousel.rest_for_dot(self, dot: Int, from: Int) -> Int? {
     }
   }
 
-  @rest_for(dot, from)
+  if not 0 <= dot < @dot_count() { return none }
+  in_first_lap = dot * @step()
+  lap = @lap() else return in_first_lap
+  start = @search_start(from)
+  laps = (start - in_first_lap + lap / 2).floor_div(lap)
+  nearest = in_first_lap + laps * lap
+  proof floor_division_is_unique(nearest, lap, laps, in_first_lap)
+  proof floor_division_is_unique(nearest, @step(), dot + laps * @item_count, 0)
+  proof a_rest_lights_its_dot(self, nearest)
+  prove every rest: Int {
+    if @rests_at(rest) and @current_index(rest) == dot {
+      is_preferred(nearest, over: rest, from: start)
+    }
+  } by {
+    a_rest_lights_its_dot(self, rest)
+    half_a_lap_is_nearest(nearest, rest, start, lap)
+  }
+
+  nearest
 }
 
 // The offset that keeps the user's place, when this carousel replaces one that was at `offset`.

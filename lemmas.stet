@@ -581,3 +581,28 @@ proof fn large_slots_start_at_the_stop(carousel: Carousel, stop: Int) {
     }
   }
 }
+
+// In a loop, a page dot is lit at the same place in every lap.
+proof fn a_rest_lights_its_dot(carousel: Carousel, rest: Int) {
+  spec step = carousel.step()
+
+  require carousel.loops, Int.min_value() <= rest <= Int.max_value()
+
+  claim if carousel.rests_at(rest) {
+    carousel.current_index(rest) is some(dot)
+      and dot * step == rest.floor_mod(carousel.item_count * step)
+  }
+
+  if carousel.rests_at(rest) {
+    laps_are_whole_stops(carousel, rest)
+    start = carousel.search_start(rest)
+    floor_division_is_unique(start + step / 2, step, start.floor_div(step), step / 2)
+    prove carousel.current_index(rest) == carousel.stop_behind(rest)
+  }
+}
+
+// Of offsets that are whole laps apart, the nearest is the one within half a lap.
+proof fn half_a_lap_is_nearest(offset: Int, other: Int, from: Int, lap: Int) {
+  require lap > 0, -lap < 2 * (offset - from) <= lap
+  claim if offset.floor_mod(lap) == other.floor_mod(lap) { is_preferred(offset, over: other, from) }
+}
