@@ -79,7 +79,48 @@ So that the row doesn't flicker as a window is dragged, a pattern with several l
 
 An exact fit at the preferred width may still differ from both neighboring containers. So 376 shows 120, 120, 56, 56, though 375 and 377 have one large slot. An exempt pattern may differ too, and so may a long row in which a few units decide between one medium slot and two.
 
+## Resizing
 After a resize, make a new Carousel, and keep the user's place with `offset = resized.rest_after_resize(strip, offset)`. The place is the picture `strip.current_index(offset)`, and it's the first large one afterward too. If too few pictures follow it for that, the strip takes its last rest, and that's the place from then on.
+
+```stet
+import me/carousel { Carousel, Item, Options }
+
+type Panel { strip: Carousel? = none, offset: Int = 0 }
+
+fn Panel.resize(edit self, width: Int) {
+  resized = Carousel(Options {
+    item_count: 8,
+    container_width: width,
+    item_height: 120,
+    large_width: 200,
+    small_width: 40,
+    gap: 8,
+  })
+
+  if @strip is some(previous) { @offset = resized.rest_after_resize(previous, @offset) }
+  @strip = resized
+}
+
+fn Panel.items_to_draw(self) -> List<Item> {
+  if @strip is some(strip) { strip.visible_items(@offset) } else { [] }
+}
+
+fn main() {
+  var panel = Panel {}
+  panel.resize(400)
+  panel.offset = 624  // The user scrolls to picture 3.
+
+  for width in [0, 360] {
+    panel.resize(width)
+    pictures = panel.items_to_draw().map(item => item.index)
+    Console.print("width {width}: pictures {pictures} at offset {panel.offset}")
+  }
+}
+```
+```text
+width 0: pictures [] at offset 624
+width 360: pictures [2, 3, 4, 5] at offset 552
+```
 
 ## Page dots
 Draw `dot_count()` dots, numbered from 0, and light the one at `current_index(offset)`. When one is tapped, go to `rest_for_dot(dot, from: offset)`, which is the nearest rest at which it's lit, or none if there's no such dot.

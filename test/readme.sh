@@ -17,7 +17,7 @@ cd "$project"
 grep '^stet ' "$package/package.stet" > package.stet
 stet add "$package" me/carousel
 
-for example in 1 2 3; do
+for example in 1 2 3 4; do
   block stet "$example" > main.stet
   block text "$example" > expected.txt
   if [ ! -s main.stet ] || [ ! -s expected.txt ]; then
