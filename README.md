@@ -82,12 +82,17 @@ An exact fit at the preferred width may still differ from both neighboring conta
 ## Resizing
 After a resize, make a new Carousel, and keep the user's place with `offset = resized.rest_after_resize(strip, offset)`. The place is the picture `strip.current_index(offset)`, and it's the first large one afterward too. If too few pictures follow it for that, the strip takes its last rest, and that's the place from then on.
 
+A hidden or collapsed panel reports a width of 0, which `Carousel` refuses. Draw nothing while that lasts, and keep the last carousel and the offset, so that the next resize starts from those.
+
 ```stet
 import me/carousel { Carousel, Item, Options }
 
-type Panel { strip: Carousel? = none, offset: Int = 0 }
+type Panel { strip: Carousel? = none, offset: Int = 0, is_hidden: Bool = true }
 
 fn Panel.resize(edit self, width: Int) {
+  @is_hidden = width == 0
+  if @is_hidden { return }
+
   resized = Carousel(Options {
     item_count: 8,
     container_width: width,
@@ -102,7 +107,7 @@ fn Panel.resize(edit self, width: Int) {
 }
 
 fn Panel.items_to_draw(self) -> List<Item> {
-  if @strip is some(strip) { strip.visible_items(@offset) } else { [] }
+  if not @is_hidden and @strip is some(strip) { strip.visible_items(@offset) } else { [] }
 }
 
 fn main() {
@@ -292,4 +297,4 @@ Bad input:
 - That a loop matches the middle of a long strip with ends. Both are proved to follow the rules above, but only a test compares them.
 - That calls take constant time. Nothing times them, but a test makes them with a billion items.
 - The wording of the errors, and the demo.
-- The examples above. test/readme.sh runs each in a new project, and compares its output with what's shown here.
+- The examples above. test/readme.sh runs each in a new project, and compares its output with what's shown here. It also takes the `Panel` through drawn series of widths, including 0.

@@ -11,6 +11,7 @@ test "the strip rests once for each item that can be the first large one" {
 
 test "bad options are refused" {
   expect Carousel(Options { ..phone, item_count: -1 }) fails :out_of_range(_)
+  expect Carousel(Options { ..phone, container_width: 0 }) fails :out_of_range(_)
 }
 
 test "an item is brought to full size by the shortest scroll" {

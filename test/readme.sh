@@ -35,8 +35,8 @@ test "a hidden panel draws nothing, and keeps its place" (steps: List<Step>) {
         panel.resize(width)
         never_hidden.resize(width)
         expect panel.offset == never_hidden.offset
-        expect panel.items_to_draw() == never_hidden.items_to_draw()
-        expect not panel.items_to_draw().is_empty()
+        expect panel.strip?.container_width == width
+        expect panel.items_to_draw() == never_hidden.strip.map(s => s.visible_items(panel.offset))
       }
       :scroll(offset) => {
         panel.offset = offset
