@@ -75,7 +75,9 @@ The large width gives way instead. With widths of 120 and 56 and a gap of 8, a c
 - one in which every item has a large or medium slot, since the items only just overflow and there's nothing to miss;
 - one with more slots, counting slivers, than the difference between its large width and a sliver.
 
-So that the row doesn't flicker as a window is dragged, a pattern with several large slots and no medium one is only used if its large width is the preferred one. The same two kinds are exempt. This can take the large width farther from yours: with those widths, a container of 366 shows 126, 104, 56, 56, and not 115, 115, 56, 56.
+A finer unit is the way out of the second, since it makes that difference a larger number. With 50 items, widths of 64 and 48 and a gap of 8, a container of 1183 has a press that moves the strip by 1. In 64ths, its shortest step is 259, or about 4 pixels.
+
+So that the row doesn't flicker as a window is dragged, a pattern with several large slots and no medium one is only used if its large width is the preferred one. The same two kinds are exempt. This can take the large width farther from yours: with widths of 120 and 56 and a gap of 8, a container of 366 shows 126, 104, 56, 56, and not 115, 115, 56, 56.
 
 An exact fit at the preferred width may still differ from both neighboring containers. So 376 shows 120, 120, 56, 56, though 375 and 377 have one large slot. An exempt pattern may differ too, and so may a long row in which a few units decide between one medium slot and two.
 

@@ -351,6 +351,24 @@ test "items that only just overflow keep their one tiny step" {
   expect widths_in_view(carousel, 0) == [120, 120, 119] and moves(carousel) == [1]
 }
 
+test "close sizes with many slots keep their tiny step, unless the unit is finer" {
+  pixels = Options { ..phone, item_count: 50, large_width: 64, small_width: 48 }
+  expect moves(Carousel(Options { ..pixels, container_width: 1183 })).min() == 1
+  expect widths_in_view(Carousel(Options { ..pixels, container_width: 1272 }), 0)
+    == List.filled(16, 65) + [48, 48]
+
+  finer = Carousel(Options {
+    ..pixels,
+    container_width: 75_712,
+    large_width: 4096,
+    small_width: 3072,
+    gap: 512,
+  })
+
+  expect widths_in_view(finer, 0) == List.filled(14, 4109) + [3850, 3072, 3072]
+  expect moves(finer).min() == 259
+}
+
 fn expect_no_tiny_step(options: Options) {
   carousel = Carousel(options)
   pattern = carousel.pattern
