@@ -564,6 +564,8 @@ pub fn Carousel.rest_for_dot(self, dot: Int, from: Int) -> Int? {
   start = @search_start(from)
   laps = (start - in_first_lap + lap / 2).floor_div(lap)
   nearest = in_first_lap + laps * lap
+
+  // The dot is lit once in each lap, and this is the rest that's within half a lap.
   proof floor_division_is_unique(nearest, lap, laps, in_first_lap)
   proof floor_division_is_unique(nearest, @step(), dot + laps * @item_count, 0)
   proof a_rest_lights_its_dot(self, nearest)

@@ -505,8 +505,9 @@ proof fn a_loop_shows_whole_items_in_runs(carousel: Carousel, index: Count, stop
     if stops_ahead >= carousel.pattern.large_count
         and carousel.rests_at(rest)
         and behind * step < rest < ahead * step {
-      // The run ahead ends at a stop where the item is the first large one.
       laps = (index - stop).floor_div(carousel.item_count)
+
+      // The run ahead ends at a stop where the item is the first large one.
       floor_division_is_unique(stop + stops_ahead, carousel.item_count, -laps, index)
       no_rest_between_two_runs_shows_the_item(carousel, index, stop + stops_ahead, rest)
     }

@@ -196,6 +196,8 @@ pub proof fn slivers_hint_at_hidden_items(carousel: Carousel, offset: Int) {
   stop = carousel.stop_behind(offset)
   first = carousel.first_shown(stop)
   last = first + carousel.pattern.slot_count() - 1
+
+  // The first and last slots are at the container's edges.
   slots_span_the_pattern(carousel, offset)
   slots.slot_has_its_width(carousel.pattern, carousel.shift(stop), 0)
   slots.slot_has_its_width(carousel.pattern, carousel.shift(stop), last - first)
@@ -306,6 +308,7 @@ pub proof fn resizing_keeps_the_place(strip: Carousel, resized: Carousel, offset
   claim if strip.item_count > 0 { place < strip.item_count }
   claim if place < resized.item_count { resized.shows_in_full(place, rest) }
 
+  // The nearest rest is a whole number of steps, so dividing gives back its stop.
   floor_division_is_unique(strip.nearest_rest(offset), strip.step(), strip.nearest_stop(offset), 0)
   prove stop == strip.nearest_stop(offset)
   large_slots_start_at_the_stop(strip, stop)
