@@ -29,7 +29,7 @@
 - Of the allowed patterns that have the slivers that rule 6 asks for, the one whose large width is nearest to the preferred one wins. Ties go to one that has a medium slot, and then to the nearest medium width. Of two medium slots that are a unit apart, the narrower counts.
 - Slivers keep their width. One or two medium slots give way first, by about half the distance to the next size, and the large slots make up the rest. Those all have one width, so the medium slots may go past halfway by what can't be divided, which is under one unit for each large slot. They never reach another size.
 - If the items only just overflow the container, so that each has a large or medium slot, a medium slot may be as little as one unit narrower than the large ones.
-- If it gives a nearer large width, all the slots but the slivers share the room evenly. Those that come out a unit short count as medium.
+- If it gives a nearer large width and rules 9 and 15 allow it, all the slots but the slivers share the room evenly. Those that come out a unit short count as medium.
 - If the pattern that wins has several slots that are a unit short, one medium slot gives way for them all, and the others are large. They're only left as they are if that one would be no wider than a sliver, and then there can be more than two medium slots.
 - Slivers may be left out when every item has a slot.
 - A hidden item rests at a sliver's width, and slides in or out at that width. At an edge that has no sliver, it grows from that width as it slides in, and shrinks to it as it slides out.
