@@ -293,7 +293,7 @@ Bad input:
 - No call panics or overflows. A list can still be too long for memory.
 
 ## What's only tested
-- That the large width is the nearest possible, where it can't be the preferred one, and the tie-breaks between patterns. Both are compared with a search of every pattern that NOTES.md allows, in drawn containers up to 240 wide and at some real sizes up to 1920.
+- That the large width is the nearest possible, where it can't be the preferred one, and the tie-breaks between patterns. Both are compared with a search of every pattern that this page and NOTES.md allow, in drawn containers up to 240 wide and at some real sizes up to 1920.
 - That the row doesn't flicker. For five pairs of widths, in pixels and in 64ths, a test tries every container from 240 to 1920. Only an exact fit differs from both neighbors, in its number of large slots or in whether it loops.
 - That an offset beyond an end shows just what that end does.
 - That a loop matches the middle of a long strip with ends. Both are proved to follow the rules above, but only a test compares them.

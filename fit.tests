@@ -162,7 +162,7 @@ test "too few items keep their preferred width" {
 }
 
 // Tries every pattern that has two slivers, and up to two equal medium slots that give way by no
-// more than they should. It leaves out those that rule 15 does.
+// more than they should. It leaves out those that rule 14 does.
 test "a search finds no large width that's nearer to the preferred one" (sample: Sample) {
   request = sample.options().checked()
   error = (best_pattern(request).large_width - request.large_width).abs()

@@ -1,5 +1,5 @@
-// A slow, plain search for the patterns that NOTES.md allows, to check fit.stet against. It's
-// written from the notes, and has to share no code with what it checks.
+// A slow, plain search for the patterns that README.md and NOTES.md allow, to check fit.stet
+// against. It's written from those pages, and has to share no code with what it checks.
 
 import ./options { Options }
 
@@ -9,7 +9,7 @@ fn preferred_medium(options: Options) -> Int {
   options.medium_width else ((options.small_width + options.large_width) / 2)
 }
 
-// Rule 6.
+// The slivers that there's room for, by rule 6 of NOTES.md.
 fn slivers_asked_for(options: Options) -> Int {
   sliver_and_gap = options.small_width + options.gap
   least_large = min(preferred_medium(options), 3 * sliver_and_gap)
@@ -75,7 +75,7 @@ fn is_allowed(options: Options, choice: Choice) -> Bool {
       < widths.size * widest + choice.larges
 }
 
-// Rules 9 and 15, and their two exemptions.
+// Rules 9 and 14 of NOTES.md, and their two exemptions.
 fn may_be_shown(options: Options, shown: Choice) -> Bool {
   slots = shown.larges + shown.medium_widths.size
   difference = shown.large_width - options.small_width
