@@ -841,3 +841,52 @@ test "the page dots match a search of the rests that light them" (sample: Sample
     }
   }
 }
+
+test "a new gap keeps the picture, and moves the offset" {
+  resized = Carousel(Options { ..phone, gap: 12 })
+  expect widths_in_view(resized, 0) == [200, 84, 40, 40]
+  expect resized.rest_after_resize(Carousel(phone), 624) == 636
+  expect Carousel(Options { ..banners, gap: 12 }).rest_after_resize(Carousel(banners), -208) == 1484
+}
+
+test "a container that's narrower than a sliver shows pictures at its own width" {
+  carousel = Carousel(Options { ..phone, container_width: 30 })
+  expect carousel.resting_offsets() == [0, 38, 76, 114, 152, 190, 228, 266]
+  expect carousel.visible_items(19).map(item => (item.index, item.frame, item.mask))
+    == [(0, span(-19, 30), span(19, 11)), (1, span(19, 30), span(0, 11))]
+}
+
+test "a container that falls in a gap shows nothing" {
+  carousel = Carousel(Options { ..phone, container_width: 1 })
+  expect shown(carousel, 0) == [(0, 1)] and shown(carousel, 9) == [(1, 1)]
+  expect carousel.visible_items(each(1, 8)).is_empty()
+}
+
+test "two pictures loop in a container that has no sliver" {
+  carousel = Carousel(Options { ..banners, item_count: 2, container_width: 167 })
+  expect carousel.lap() == 350
+  expect frames(carousel, 100) == [span(-27, 94), span(75, 113)]
+}
+
+test "in a loop of two, the other page dot is a tie, which goes to the greater offset" {
+  carousel = Carousel(Options { ..banners, item_count: 2, container_width: 167 })
+  expect carousel.rest_for_dot(1, from: 0) == 175 and carousel.rest_for_dot(0, from: -175) == 0
+}
+
+test "in an odd lap, one way around to a page dot is always the shorter" {
+  carousel = Carousel(Options { ..banners, item_count: 3, container_width: 215 })
+  expect carousel.lap() == 525
+  expect carousel.rest_for_dot(0, from: 262) == 0 and carousel.rest_for_dot(0, from: 263) == 525
+}
+
+test "a strip with too few pictures to loop has the page dots of one with ends" {
+  carousel = Carousel(Options { ..banners, container_width: 1280 })
+  expect carousel.lap() is none and carousel.dot_count() == 4 and carousel.current_index(5000) == 3
+  expect carousel.rest_for_dot(0, from: 5000) == 0 and carousel.rest_for_dot(4, from: 5000) is none
+}
+
+test "a loop's two medium slots flank the large one" {
+  carousel = Carousel(Options { ..banners, container_width: 561 })
+  expect shown(carousel, 0) == [(6, 40), (7, 125), (0, 200), (1, 124), (2, 40)]
+  expect starts(carousel, 0) == [0, 48, 181, 389, 521]
+}

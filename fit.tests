@@ -240,3 +240,13 @@ test "a search finds no better pattern at the sizes of real screens" {
     expect_the_best_choice(Options { ..options, container_width })
   }
 }
+
+test "a long row takes the nearest pattern, and of two that tie, the one with fewer medium slots" {
+  options = Options { ..phone, item_count: 20, large_width: 64, small_width: 48 }
+  expect widths(Options { ..options, container_width: 820 }) == List.filled(9, 64) + [60, 48, 48]
+  expect widths(Options { ..options, container_width: 821 })
+    == List.filled(8, 65) + [59, 58, 48, 48]
+
+  // Eight of 65 with two of 59 would be just as near to both preferred widths.
+  expect widths(Options { ..options, container_width: 822 }) == List.filled(9, 65) + [53, 48, 48]
+}
