@@ -9,7 +9,7 @@ pub module
 
 must not panic
 
-part lemmas, proved
+part lemmas, promises, proved
 
 import ./fit
 import ./focus as subject
@@ -72,131 +72,20 @@ pub type Carousel {
 // Chooses the slots. It takes constant time, so make a new Carousel whenever an option changes.
 pub fn Carousel.new(options: Options) -> Carousel fails InvalidOptions {
   claim succeeds == options.is_valid()
-  claim if succeeds {
-    result.item_count == options.item_count
-      and result.container_width == options.container_width
-      and result.item_height == options.item_height
-      and result.pattern.gap == options.gap
-  }
 
-  // It loops if it's asked to and has more items than slots, and then it's always filled.
-  claim if succeeds {
-    if options.loops and options.item_count > result.pattern.slot_count() {
-      result.lap() == options.item_count * result.step() and result.is_filled()
-    } else {
-      result.lap() is none
-    }
-  }
-
-  // Items that would span the container at the preferred large width are enough to fill it.
-  spec span = options.item_count * options.large_width + (options.item_count - 1) * options.gap
-  claim if succeeds { result.is_filled() == (span >= options.container_width) }
-
-  // Fewer keep the preferred width, and each has a large slot, so the strip doesn't scroll.
-  claim if succeeds and span < options.container_width {
-    result.pattern.large_width == options.large_width
-      and result.pattern.large_count == options.item_count
-      and result.max_offset() == 0
-  }
-
-  // Slivers keep their width, and aren't given up while there's room for them and items to hint at.
-  spec medium = options.medium_width else ((options.small_width + options.large_width) / 2)
-  spec sliver_and_gap = max(options.small_width + options.gap, 1)
-  spec least_large = min(medium, 3 * sliver_and_gap)
-  spec room_for_slivers = (options.container_width - least_large) / sliver_and_gap
-  claim if succeeds and result.pattern.slot_count() < options.item_count {
-    result.pattern.small_count >= min(room_for_slivers, 2)
-      and result.pattern.small_width == min(options.small_width, options.container_width)
-  }
-
-  // A medium slot is wider than the slivers that were asked for, even in a pattern that has none.
-  claim if succeeds and result.pattern.side_count() > 0 {
-    result.pattern.small_width == options.small_width
-  }
-
-  // One or two medium slots go about halfway to another size, or up to the large one if every item
-  // is large or medium. Otherwise the large width is an even share of the room, rounded up.
-  spec narrowest = medium - (medium - options.small_width) / 2
-  spec widest = medium + (options.large_width - medium) / 2
-  claim if succeeds and not result.pattern.is_even_share() {
-    result.pattern.medium_count <= 2
-      and result.pattern.mediums_are_about(
-        narrowest,
-        if result.pattern.large_count + result.pattern.medium_count == options.item_count {
-          options.large_width - 1
-        } else {
-          widest
-        },
-      )
-  }
-
-  // The large width only goes under the medium one to make way for slivers, and then a single large
-  // slot takes all that they leave.
-  spec slivers = min(min(room_for_slivers, 2), options.item_count - 1)
-  spec beside_slivers = options.container_width - slivers * sliver_and_gap
-  claim if succeeds {
-    if slivers > 0 and beside_slivers < medium {
-      result.pattern.small_count == slivers
-        and result.pattern.small_width == options.small_width
-        and result.pattern.medium_count == 0
-        and result.pattern.large_count == 1
-        and result.pattern.large_width == beside_slivers >= least_large
-    } else {
-      result.pattern.large_width >= min(medium, options.container_width)
-    }
-  }
-
-  // The medium slots give way first. If up to two of them can fill what's left by going no more
-  // than halfway, the large slots keep the preferred width.
-  spec hints = max(slivers, 0)
-  spec room = options.container_width + options.gap - hints * sliver_and_gap
-  claim every larges in 1..=options.item_count {
-    every mediums in 0..=2 {
-      left_over = room - larges * (options.large_width + options.gap) - mediums * options.gap
-      if succeeds
-          and hints + larges + mediums <= options.item_count
-          and mediums * narrowest <= left_over <= mediums * widest {
-        result.pattern.large_width == options.large_width
-      }
-    }
-  }
-
-  // No press of "next" looks dead: every step moves the strip by at least the least step. That's
-  // unless every item is large or medium, or the sizes are less than a unit apart for each slot.
-  claim if succeeds {
-    pattern = result.pattern
-    difference = pattern.large_width - options.small_width
-    least_step = min((options.large_width - medium) / 2, difference / 4)
-    every n in 0..options.item_count {
-      if n * result.step() < result.max_offset()
-          and pattern.large_count + pattern.medium_count < options.item_count
-          and pattern.slot_count() <= difference {
-        result.move_after(n) >= least_step
-      }
-    }
-  }
-
-  // With the same two exemptions, several large slots have a medium one or the preferred width.
-  claim if succeeds {
-    pattern = result.pattern
-    if pattern.large_count > 1
-        and pattern.large_count + pattern.medium_count < options.item_count
-        and pattern.slot_count() <= pattern.large_width - options.small_width {
-      pattern.medium_count > 0 or pattern.large_width == options.large_width
-    }
-  }
+  // promises.stet defines each of these.
+  claim if succeeds { keeps_the_options(options, result) }
+  claim if succeeds { loops_if_asked_and_able(options, result) }
+  claim if succeeds { is_filled_given_enough_items(options, result) }
+  claim if succeeds { hints_at_hidden_items(options, result.pattern) }
+  claim if succeeds { keeps_the_sliver_width(options, result.pattern) }
+  claim if succeeds { mediums_stop_about_halfway(options, result.pattern) }
+  claim if succeeds { keeps_the_large_slots_wide(options, result.pattern) }
+  claim if succeeds { keeps_the_large_width_if_it_can(options, result.pattern) }
+  claim if succeeds { no_press_looks_dead(options, result) }
+  claim if succeeds { obeys_the_rule_against_flicker(options, result.pattern) }
 
   request = options.checked()
-  prove hints == fit.wanted_slivers(request)
-  prove every larges in 1..=options.item_count {
-    every mediums in 0..=2 {
-      left_over = room - larges * (options.large_width + options.gap) - mediums * options.gap
-      fit.leaves_room_for(request, larges, mediums)
-        == (hints + larges + mediums <= options.item_count
-          and mediums * narrowest <= left_over <= mediums * widest)
-    }
-  }
-
   pattern = fit.best_pattern(request)
   carousel = Carousel {
     item_count: request.item_count,
@@ -208,6 +97,7 @@ pub fn Carousel.new(options: Options) -> Carousel fails InvalidOptions {
     loops: options.loops and request.item_count > pattern.slot_count(),
   }
 
+  proof fit_agrees_on_the_room(options)
   proof no_step_is_under_the_widest_crossing(carousel)
   carousel
 }

@@ -607,3 +607,17 @@ proof fn half_a_lap_is_nearest(offset: Int, other: Int, from: Int, lap: Int) {
   require lap > 0, -lap < 2 * (offset - from) <= lap
   claim if offset.floor_mod(lap) == other.floor_mod(lap) { is_preferred(offset, over: other, from) }
 }
+
+// The promises and fit.stet each work out the room in their own way.
+proof fn fit_agrees_on_the_room(options: Options) {
+  require options.is_valid()
+
+  spec request = options.checked()
+  claim slivers_to_show(options) == fit.wanted_slivers(request)
+  claim every larges in 1..=options.item_count {
+    every mediums in 0..=2 {
+      fit.leaves_room_for(request, larges, mediums)
+        == fills_at_the_preferred_width(options, larges, mediums)
+    }
+  }
+}
