@@ -241,7 +241,7 @@ test "a search finds no better pattern at the sizes of real screens" {
   }
 }
 
-test "a long row takes the nearest pattern, and of two that tie, the one with fewer medium slots" {
+test "a long row takes the nearest pattern, and of two that tie, the one that's tried first" {
   options = Options { ..phone, item_count: 20, large_width: 64, small_width: 48 }
   expect widths(Options { ..options, container_width: 820 }) == List.filled(9, 64) + [60, 48, 48]
   expect widths(Options { ..options, container_width: 821 })
