@@ -4,12 +4,14 @@
 // A Carousel holds no scroll position. The caller keeps an offset, which runs from 0 to
 // `max_offset()`. Any other offset shows the same as the nearer of those two, unless the strip
 // loops. Then it has no ends, and every offset counts.
+//
+// layout.stet explains the words stop, slot, index, position and rank.
 
 pub module
 
 must not panic
 
-part lemmas, promises, proved
+part layout, lemmas, promises, proved
 
 import ./fit
 import ./focus as subject
@@ -163,12 +165,12 @@ pub fn Carousel.visible_items(self, offset: Int) -> List<Item> {
   }
 
   // Between two stops, one item may be coming in while another leaves.
-  first = @first_shown(@stop_behind(offset))
+  first = @first_slot_position(@stop_behind(offset))
   spanned = first + @pattern.slot_count() + 1
   end = if @loops { spanned } else { min(spanned, @item_count) }
 
   prove every index in 0..@item_count {
-    first <= @position_of(index, offset) < end or @item(index, offset) is none
+    first <= @position_at_offset(index, offset) < end or @item(index, offset) is none
   } by {
     only_items_near_the_slots_show(self, index, offset)
   }
@@ -179,7 +181,7 @@ pub fn Carousel.visible_items(self, offset: Int) -> List<Item> {
   for position in first..end {
     invariant every item in items {
       @item(item.index, offset) == item
-        and @rank(item.index, offset) < position - @first_position(@stop_behind(offset))
+        and @rank(item.index, offset) < position - @leftmost_position(@stop_behind(offset))
     }
 
     // So the items so far are in the order of their ranks.
@@ -198,7 +200,7 @@ pub fn Carousel.visible_items(self, offset: Int) -> List<Item> {
     }
 
     invariant every done in 0..@item_count {
-      if @position_of(done, offset) < position and @item(done, offset) is some(item) {
+      if @position_at_offset(done, offset) < position and @item(done, offset) is some(item) {
         items.has(item)
       }
     }
@@ -277,14 +279,14 @@ pub fn Carousel.frame(self, index: Int, offset: Int) -> Rect? {
   claim if result is some(frame) { @pattern.small_width <= frame.width <= @pattern.large_width }
   claim if result is some(frame) { frame.y == 0 and frame.height == @item_height }
   claim if result is some(frame) {
-    position = @position_of(index, offset)
+    position = @position_at_offset(index, offset)
     frame.x == @edge(position, offset)
       and frame.x + frame.width + @pattern.gap == @edge(position + 1, offset)
   }
 
   if not 0 <= index < @item_count { return none }
   scroll = @scroll(offset)
-  position = @position_at(index, scroll.stop)
+  position = @position_at_stop(index, scroll.stop)
   proof width_is_between_the_sizes(self, position, offset)
   x = @moving_edge(position, scroll)
   width = @moving_edge(position + 1, scroll) - @pattern.gap - x
@@ -492,101 +494,4 @@ pub fn Carousel.rest_after_resize(self, previous: Carousel, offset: Int) -> Int 
   }
 
   min(previous.index_at(previous.nearest_stop(offset)), @last_stop()) * @step()
-}
-
-// The resting positions are numbered from 0, and called stops. A looping strip is laid out in its
-// first lap, which has a stop for each item, and ends by moving toward one more.
-fn Carousel.last_stop(self) -> Count {
-  @item_count - if @loops { 1 } else { @pattern.large_count }
-}
-
-// The last stop at or before an offset.
-fn Carousel.stop_behind(self, offset: Int) -> Count {
-  claim result <= @last_stop()
-
-  @within_strip(offset) / @step()
-}
-
-// In a looping strip, this may be in any lap.
-fn Carousel.nearest_stop(self, offset: Int) -> Int {
-  if @loops {
-    return (@search_start(offset) + @step() / 2).floor_div(@step())
-  }
-
-  (@within_strip(offset) + @step() / 2) / @step()
-}
-
-// The offset that a loop's rests are found from. Callers animate to a rest, so it stays in its lap
-// if it can.
-fn Carousel.search_start(self, offset: Int) -> Int {
-  if -far_offset <= offset <= far_offset { offset } else { @within_strip(offset) }
-}
-
-// The offset that shows the same, between the strip's ends or in its first lap.
-fn Carousel.within_strip(self, offset: Int) -> Int {
-  if @lap() is some(lap) { offset.floor_mod(lap) } else { offset.clamp(0, @max_offset()) }
-}
-
-// Items are laid out in the order of their positions. An item's position is its index, but in a
-// looping strip it's moved by a lap if need be, so that hidden items queue up on the right.
-fn Carousel.position_at(self, index: Count, stop: Count) -> Int {
-  if not @loops { return index }
-  first = @first_shown(stop)
-  first + (index - first).floor_mod(@item_count)
-}
-
-fn Carousel.index_at(self, position: Int) -> Int {
-  if @loops { position.floor_mod(@item_count) } else { position }
-}
-
-// How far the strip has scrolled, and the pattern's shift at the stops on either side. It's worked
-// out once for both of an item's edges.
-data Scroll {
-  stop: Count,
-  past_stop: Int where 0 <= it < 2 * slots.limit,
-  shift: Count,
-  next_shift: Count,
-}
-
-inline fn Carousel.scroll(self, offset: Int) -> Scroll {
-  scrolled = @within_strip(offset)
-  stop = scrolled / @step()
-  Scroll {
-    stop,
-    past_stop: scrolled % @step(),
-    shift: @shift(stop),
-    next_shift: @shift(min(stop + 1, @last_stop())),
-  }
-}
-
-// An item's left edge, which moves steadily from its place at one stop to its place at the next.
-// Edges are rounded and widths follow from them, so that rounding never changes a gap.
-fn Carousel.moving_edge(self, position: Int, scroll: Scroll) -> Int {
-  proved require @is_scroll(scroll), @has_edge(position, scroll.stop)
-
-  from = @pattern.edge(scroll.shift, position - scroll.stop + scroll.shift)
-  if scroll.past_stop == 0 { return from }
-  proof travel_is_at_most_a_step(self, position, scroll.stop)
-  to = @pattern.edge(scroll.next_shift, position - (scroll.stop + 1) + scroll.next_shift)
-  prove from == @resting_edge(position, scroll.stop)
-    and to == @resting_edge(position, scroll.stop + 1)
-  travel = from - to
-  prove 0 <= travel <= @step()
-  from - travel * scroll.past_stop / @step()
-}
-
-// The position of the item that's in slot 0 at a stop.
-fn Carousel.first_shown(self, stop: Count) -> Int {
-  require @loops or stop <= @last_stop()
-
-  stop - @shift(stop)
-}
-
-// Near an end, one side of the large slots runs out of items, so its slots cross to the other.
-fn Carousel.shift(self, stop: Count) -> Count {
-  require @loops or stop <= @last_stop()
-
-  if @loops { return @pattern.usual_shift() }
-  items_after = @last_stop() - stop
-  @pattern.usual_shift().clamp(@pattern.side_count() - items_after, stop)
 }

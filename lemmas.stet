@@ -2,13 +2,14 @@
 
 part of carousel
 
-// The last stop that the strip moves toward. In a loop, that's the first of the next lap.
-spec fn Carousel.end_stop(self) -> Int {
+// The last stop that the strip moves toward. In a loop, that's the one after `last_stop`, where the
+// next lap starts.
+spec fn Carousel.last_stop_or_lap_end(self) -> Int {
   if @loops { @item_count } else { @last_stop() }
 }
 
-spec fn Carousel.position_of(self, index: Count, offset: Int) -> Int {
-  @position_at(index, @stop_behind(offset))
+spec fn Carousel.position_at_offset(self, index: Count, offset: Int) -> Int {
+  @position_at_stop(index, @stop_behind(offset))
 }
 
 // What moving_edge gives for an offset, in terms of the edges at rest.
@@ -21,29 +22,31 @@ spec fn Carousel.edge(self, position: Int, offset: Int) -> Int {
 }
 
 spec fn Carousel.resting_edge(self, position: Int, stop: Count) -> Int {
-  @pattern.edge(@shift(stop), position - @first_shown(stop))
+  @pattern.edge(@shift(stop), position - @first_slot_position(stop))
 }
 
 // Whether some offset could lead to this scroll.
 spec fn Carousel.is_scroll(self, scroll: Scroll) -> Bool {
   scroll.stop <= @last_stop()
-    and (scroll.past_stop == 0 or (scroll.stop < @end_stop() and 0 < scroll.past_stop < @step()))
+    and (scroll.past_stop == 0
+      or (scroll.stop < @last_stop_or_lap_end() and 0 < scroll.past_stop < @step()))
     and scroll.shift == @shift(scroll.stop)
     and scroll.next_shift == @shift(min(scroll.stop + 1, @last_stop()))
 }
 
-// The position of the leftmost item, from a stop until the next.
-spec fn Carousel.first_position(self, stop: Count) -> Int {
-  if @loops { @first_shown(stop) } else { 0 }
+// The position of the item whose rank is 0, from a stop until the next. In a strip with ends, that
+// item may be hidden.
+spec fn Carousel.leftmost_position(self, stop: Count) -> Int {
+  if @loops { @first_slot_position(stop) } else { 0 }
 }
 
 spec fn Carousel.has_item(self, position: Int, stop: Count) -> Bool {
-  0 <= position - @first_position(stop) < @item_count
+  0 <= position - @leftmost_position(stop) < @item_count
 }
 
 // The position after the last item has an edge too, which gives that item its width.
 spec fn Carousel.has_edge(self, position: Int, stop: Count) -> Bool {
-  0 <= position - @first_position(stop) <= @item_count
+  0 <= position - @leftmost_position(stop) <= @item_count
 }
 
 // Like std's division_is_unique, for numbers of either sign.
@@ -72,15 +75,15 @@ proof fn a_rest_is_at_a_stop(carousel: Carousel, offset: Int) {
 
 proof fn positions_follow_the_ranks(carousel: Carousel, index: Count, offset: Int) {
   require index < carousel.item_count
-  claim carousel.position_of(index, offset)
-    == carousel.first_position(carousel.stop_behind(offset)) + carousel.rank(index, offset)
+  claim carousel.position_at_offset(index, offset)
+    == carousel.leftmost_position(carousel.stop_behind(offset)) + carousel.rank(index, offset)
   claim 0 <= carousel.rank(index, offset) < carousel.item_count
-  claim carousel.index_at(carousel.position_of(index, offset)) == index
+  claim carousel.index_at(carousel.position_at_offset(index, offset)) == index
 
   if carousel.loops {
     count = carousel.item_count
     stops = offset.floor_div(carousel.step())
-    slot = index - carousel.first_shown(carousel.stop_behind(offset))
+    slot = index - carousel.first_slot_position(carousel.stop_behind(offset))
     laps_are_whole_stops(carousel, offset)
     floor_division_is_unique(
       index + carousel.pattern.usual_shift() - stops,
@@ -94,18 +97,18 @@ proof fn positions_follow_the_ranks(carousel: Carousel, index: Count, offset: In
 proof fn each_position_has_an_item(carousel: Carousel, position: Int, offset: Int) {
   require carousel.has_item(position, carousel.stop_behind(offset))
   claim 0 <= carousel.index_at(position) < carousel.item_count
-  claim carousel.position_of(carousel.index_at(position), offset) == position
+  claim carousel.position_at_offset(carousel.index_at(position), offset) == position
 }
 
 // From one stop to the next, either every item moves up a slot or the pattern shifts by one.
 proof fn travel_is_at_most_a_step(carousel: Carousel, position: Int, stop: Count) {
-  require stop < carousel.end_stop(), carousel.has_edge(position, stop)
+  require stop < carousel.last_stop_or_lap_end(), carousel.has_edge(position, stop)
   claim 0
     <= carousel.resting_edge(position, stop) - carousel.resting_edge(position, stop + 1)
     <= carousel.step()
 
   shift = carousel.shift(stop)
-  slot = position - carousel.first_shown(stop)
+  slot = position - carousel.first_slot_position(stop)
   if carousel.shift(stop + 1) == shift {
     // The item travels the width of the slot that it moves into, and a gap.
     slots.slot_has_its_width(carousel.pattern, shift, slot - 1)
@@ -179,14 +182,14 @@ proof fn width_is_between_the_sizes(carousel: Carousel, position: Int, offset: I
   slots.slot_has_its_width(
     carousel.pattern,
     carousel.shift(stop),
-    position - carousel.first_shown(stop),
+    position - carousel.first_slot_position(stop),
   )
   if past_stop > 0 {
     next = stop + 1
     slots.slot_has_its_width(
       carousel.pattern,
       carousel.shift(next),
-      position - carousel.first_shown(next),
+      position - carousel.first_slot_position(next),
     )
     left = carousel.resting_edge(position, stop) - carousel.resting_edge(position, next)
     right = carousel.resting_edge(position + 1, stop) - carousel.resting_edge(position + 1, next)
@@ -348,7 +351,7 @@ proof fn a_looping_item_follows_the_scroll(carousel: Carousel, index: Count, fro
 // item after them reach at least that far.
 proof fn slots_span_the_pattern(carousel: Carousel, offset: Int) {
   spec stop = carousel.stop_behind(offset)
-  spec first = carousel.first_shown(stop)
+  spec first = carousel.first_slot_position(stop)
   spec end = first + carousel.pattern.slot_count()
   spec reach = carousel.pattern.width() + carousel.pattern.gap
 
@@ -376,18 +379,18 @@ proof fn edge_is_between_its_rests(carousel: Carousel, position: Int, offset: In
 
   require carousel.has_edge(position, stop)
 
-  claim carousel.resting_edge(position, min(stop + 1, carousel.end_stop()))
+  claim carousel.resting_edge(position, min(stop + 1, carousel.last_stop_or_lap_end()))
     <= carousel.edge(position, offset)
     <= carousel.resting_edge(position, stop)
 
-  if stop < carousel.end_stop() { travel_is_at_most_a_step(carousel, position, stop) }
+  if stop < carousel.last_stop_or_lap_end() { travel_is_at_most_a_step(carousel, position, stop) }
 }
 
 proof fn only_items_near_the_slots_show(carousel: Carousel, index: Count, offset: Int) {
   require index < carousel.item_count
 
-  spec position = carousel.position_of(index, offset)
-  spec first = carousel.first_shown(carousel.stop_behind(offset))
+  spec position = carousel.position_at_offset(index, offset)
+  spec first = carousel.first_slot_position(carousel.stop_behind(offset))
   spec end = first + carousel.pattern.slot_count()
   claim first <= position <= end or carousel.item(index, offset) is none
 
@@ -399,8 +402,8 @@ proof fn only_items_near_the_slots_show(carousel: Carousel, index: Count, offset
 proof fn only_whole_items_show_at_rest(carousel: Carousel, index: Count, offset: Int) {
   require index < carousel.item_count
 
-  spec position = carousel.position_of(index, offset)
-  spec first = carousel.first_shown(carousel.stop_behind(offset))
+  spec position = carousel.position_at_offset(index, offset)
+  spec first = carousel.first_slot_position(carousel.stop_behind(offset))
   spec end = first + carousel.pattern.slot_count()
   claim if carousel.rests_at(offset) {
     if first <= position < end {
@@ -426,13 +429,13 @@ proof fn only_whole_items_show_at_rest(carousel: Carousel, index: Count, offset:
 }
 
 proof fn only_slivers_reach_the_edges(carousel: Carousel, position: Int, stop: Count) {
-  require stop <= carousel.end_stop(),
-    -slots.limit <= position - carousel.first_shown(stop) < slots.limit
+  require stop <= carousel.last_stop_or_lap_end(),
+    -slots.limit <= position - carousel.first_slot_position(stop) < slots.limit
   require carousel.pattern.small_count == 2
 
   spec pattern = carousel.pattern
   spec shift = carousel.shift(stop)
-  spec slot = position - carousel.first_shown(stop)
+  spec slot = position - carousel.first_slot_position(stop)
   spec left = carousel.resting_edge(position, stop)
   spec right = carousel.resting_edge(position + 1, stop) - pattern.gap
   claim if 0 <= slot < pattern.slot_count() { left >= 0 and right <= carousel.container_width }
@@ -454,7 +457,7 @@ proof fn just_the_large_slots_show_whole_items(carousel: Carousel, index: Count,
   if carousel.rests_at(rest) {
     stop = carousel.stop_behind(rest)
     shift = carousel.shift(stop)
-    slot = carousel.position_of(index, rest) - carousel.first_shown(stop)
+    slot = carousel.position_at_offset(index, rest) - carousel.first_slot_position(stop)
     a_rest_is_at_a_stop(carousel, rest)
     positions_follow_the_ranks(carousel, index, rest)
     only_whole_items_show_at_rest(carousel, index, rest)

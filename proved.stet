@@ -18,8 +18,8 @@ pub proof fn items_never_overlap(carousel: Carousel, offset: Int, earlier: Count
   edges_are_in_order(
     carousel,
     offset,
-    carousel.position_of(earlier, offset) + 1,
-    carousel.position_of(later, offset),
+    carousel.position_at_offset(earlier, offset) + 1,
+    carousel.position_at_offset(later, offset),
   )
 }
 
@@ -155,8 +155,8 @@ pub proof fn items_slide_in_and_out_as_slivers(carousel: Carousel, index: Count,
 
   // Either the item is a sliver at the stops on both sides, or it's inside the container at both.
   stop = carousel.stop_behind(offset)
-  next = min(stop + 1, carousel.end_stop())
-  position = carousel.position_of(index, offset)
+  next = min(stop + 1, carousel.last_stop_or_lap_end())
+  position = carousel.position_at_offset(index, offset)
   only_slivers_reach_the_edges(carousel, position, stop)
   only_slivers_reach_the_edges(carousel, position, next)
 
@@ -194,7 +194,7 @@ pub proof fn slivers_hint_at_hidden_items(carousel: Carousel, offset: Int) {
   }
 
   stop = carousel.stop_behind(offset)
-  first = carousel.first_shown(stop)
+  first = carousel.first_slot_position(stop)
   last = first + carousel.pattern.slot_count() - 1
 
   // The first and last slots are at the container's edges.
@@ -203,7 +203,7 @@ pub proof fn slivers_hint_at_hidden_items(carousel: Carousel, offset: Int) {
   slots.slot_has_its_width(carousel.pattern, carousel.shift(stop), last - first)
   prove every index in 0..carousel.item_count {
     (carousel.item(index, offset) is not none)
-      == (first <= carousel.position_of(index, offset) <= last)
+      == (first <= carousel.position_at_offset(index, offset) <= last)
   } by {
     only_whole_items_show_at_rest(carousel, index, offset)
   }
