@@ -28,9 +28,6 @@ pub type Count = slots.Count
 pub type Gap = slots.Gap
 pub type Length = slots.Length
 
-// A rest is found within a lap of its offset, and up to this far from zero, that can't overflow.
-const far_offset = 4_000_000_000_000_000_000
-
 pub data Rect { x: Int, y: Int, width: Int, height: Int }
 
 pub spec fn Rect.is_inside(self, width: Int, height: Int) -> Bool {
@@ -335,12 +332,7 @@ pub fn Carousel.next_rest(self, offset: Int) -> Int {
     if @rests_at(rest) and rest > from { result <= rest }
   }
 
-  if @loops {
-    return (@search_start(offset).floor_div(@step()) + 1) * @step()
-  }
-
-  if offset < 0 { return 0 }
-  min(@stop_behind(offset) + 1, @last_stop()) * @step()
+  @stop_reached(offset, plus: @step()) * @step()
 }
 
 // The last resting offset before this offset, or the strip's start if there's none.
@@ -352,12 +344,7 @@ pub fn Carousel.previous_rest(self, offset: Int) -> Int {
     if @rests_at(rest) and rest < from { result >= rest }
   }
 
-  if @loops {
-    return (@search_start(offset) - 1).floor_div(@step()) * @step()
-  }
-
-  if offset <= 0 { return 0 }
-  @stop_behind(offset - 1) * @step()
+  @stop_reached(offset, plus: -1) * @step()
 }
 
 // The resting offset nearest to `from` at which an item is at full size. A tie goes to the later
@@ -379,6 +366,8 @@ pub fn Carousel.rest_for(self, index: Int, from: Int = 0) -> Int? {
   }
 
   if not 0 <= index < @item_count { return none }
+
+  // The item is large for a run of stops, which ends where it's the first large one.
   if @loops { return @looping_rest_for(index, from) }
   stop = @nearest_stop(from).clamp(index - @pattern.large_count + 1, index)
   proof what_a_stop_shows_in_full(self, index, stop)
@@ -393,8 +382,8 @@ pub fn Carousel.rest_for(self, index: Int, from: Int = 0) -> Int? {
   stop * @step()
 }
 
-// An item is large at a run of stops in every lap. Unless the nearest stop is in such a run, the
-// answer is the end of the run behind it or the start of the one ahead.
+// An item is large for a run of rests in every lap, which ends where it's the first large one. This
+// is a function of its own so that `rest_for` stays small enough to be inlined.
 fn Carousel.looping_rest_for(self, index: Count, from: Int) -> Int {
   require @loops, index < @item_count
   claim @rests_at(result) and @shows_in_full(index, result)
@@ -404,15 +393,22 @@ fn Carousel.looping_rest_for(self, index: Count, from: Int) -> Int {
     }
   }
 
-  stop = @nearest_stop(from)
-  stops_ahead = (index - stop).floor_mod(@item_count)
-  proof a_loop_shows_whole_items_in_runs(self, index, stop)
-  if stops_ahead < @pattern.large_count { return stop * @step() }
+  length = (@pattern.large_count - 1) * @step()
+  end = @end_of_nearest_run(index * @step(), length, from)
+  nearest = @nearest_rest(from).clamp(end - length, end)
 
-  behind = (stop + stops_ahead - @item_count) * @step()
-  ahead = (stop + stops_ahead - @pattern.large_count + 1) * @step()
-  start = @search_start(from)
-  if start - behind < ahead - start { behind } else { ahead }
+  proof a_run_starts_and_ends_at_rests(self, index, end)
+  proof a_loop_shows_whole_items_in_runs(self, index, end, nearest)
+  prove every rest: Int {
+    if @rests_at(rest) and @shows_in_full(index, rest) {
+      is_preferred(nearest, over: rest, from: @brought_near(from))
+    }
+  } by {
+    a_loop_shows_whole_items_in_runs(self, index, end, rest)
+    no_other_run_is_nearer(end, length, @item_count * @step(), @brought_near(from), rest)
+  }
+
+  nearest
 }
 
 // The item that the strip is at, which is also the page dot that's lit. That's the first large one
@@ -451,23 +447,20 @@ pub fn Carousel.rest_for_dot(self, dot: Int, from: Int) -> Int? {
   }
 
   if not 0 <= dot < @dot_count() { return none }
-  in_first_lap = dot * @step()
-  lap = @lap() else return in_first_lap
-  start = @search_start(from)
-  laps = (start - in_first_lap + lap / 2).floor_div(lap)
-  nearest = in_first_lap + laps * lap
 
-  // The dot is lit once in each lap, and this is the rest that's within half a lap.
-  proof floor_division_is_unique(nearest, lap, laps, in_first_lap)
-  proof floor_division_is_unique(nearest, @step(), dot + laps * @item_count, 0)
-  proof a_rest_lights_its_dot(self, nearest)
+  // A dot is lit at just one rest in a lap, so its run has no length.
+  nearest = @end_of_nearest_run(dot * @step(), 0, from)
+
+  proof a_dot_is_lit_once_in_a_lap(self, dot, nearest, nearest)
   prove every rest: Int {
     if @rests_at(rest) and @current_index(rest) == dot {
-      is_preferred(nearest, over: rest, from: start)
+      is_preferred(nearest, over: rest, from: @brought_near(from))
     }
   } by {
-    a_rest_lights_its_dot(self, rest)
-    half_a_lap_is_nearest(nearest, rest, start, lap)
+    a_dot_is_lit_once_in_a_lap(self, dot, nearest, rest)
+    if @lap() is some(lap) {
+      no_other_run_is_nearer(nearest, 0, lap, @brought_near(from), rest)
+    }
   }
 
   nearest
@@ -486,12 +479,13 @@ pub fn Carousel.rest_after_resize(self, previous: Carousel, offset: Int) -> Int 
     result == min((previous.current_index(offset) else 0) * @step(), @max_offset())
   }
 
+  stop = previous.nearest_stop(offset)
   if @loops
       and previous.loops
       and @item_count == previous.item_count
       and @step() == previous.step() {
-    return previous.nearest_rest(offset)
+    return stop * @step()
   }
 
-  min(previous.index_at(previous.nearest_stop(offset)), @last_stop()) * @step()
+  min(previous.index_at(stop), @last_stop()) * @step()
 }

@@ -21,6 +21,9 @@
 
 part of carousel
 
+// A rest is found within a lap of its offset, and up to this far from zero, that can't overflow.
+const far_offset = 4_000_000_000_000_000_000
+
 // A looping strip is laid out in its first lap, which has a stop for each item.
 fn Carousel.last_stop(self) -> Count {
   @item_count - if @loops { 1 } else { @pattern.large_count }
@@ -33,19 +36,40 @@ fn Carousel.stop_behind(self, offset: Int) -> Count {
   @within_strip(offset) / @step()
 }
 
-// In a looping strip, this may be in any lap.
-fn Carousel.nearest_stop(self, offset: Int) -> Int {
-  if @loops {
-    return (@search_start(offset) + @step() / 2).floor_div(@step())
-  }
+fn Carousel.nearest_stop(self, offset: Int) -> Int { @stop_reached(offset, plus: @step() / 2) }
 
-  (@within_strip(offset) + @step() / 2) / @step()
+// The last stop at or before `offset + plus`, or the first if there's none. Unlike `stop_behind`,
+// it may be in any lap of a loop.
+fn Carousel.stop_reached(self, offset: Int, plus: Int) -> Int {
+  require -1 <= plus <= @step()
+
+  if @loops { return (@search_start(offset) + plus).floor_div(@step()) }
+  (offset.clamp(-plus, @max_offset() - plus) + plus) / @step()
 }
 
 // The offset that a loop's rests are found from. Callers animate to a rest, so it stays in its lap
 // if it can.
 fn Carousel.search_start(self, offset: Int) -> Int {
   if -far_offset <= offset <= far_offset { offset } else { @within_strip(offset) }
+}
+
+// Takes the shorter way around to a run of offsets, from `end - length` to `end`. A loop has that
+// run in every lap, and this returns the end of the one that's nearest to `from`, or the later of
+// two. A strip with ends has only the one.
+inline fn Carousel.end_of_nearest_run(self, end: Int, length: Int, from: Int) -> Int {
+  proved require 0 <= end <= @max_offset(), 0 <= length <= @max_offset()
+
+  // The nearest run is the one whose middle is within half a lap.
+  claim if @lap() is some(lap) {
+    result.floor_mod(lap) == end and -lap < 2 * (result - @search_start(from)) - length <= lap
+  } else {
+    result == end
+  }
+
+  lap = @lap() else return end
+  laps = (@search_start(from) - end + (lap + length) / 2).floor_div(lap)
+  proof floor_division_is_unique(end + laps * lap, lap, laps, end)
+  end + laps * lap
 }
 
 // The offset that shows the same, between the strip's ends or in its first lap.

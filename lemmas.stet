@@ -479,73 +479,44 @@ proof fn remainder_moves(n: Int, added: Int, divisor: Int) {
   claim (n + added).floor_mod(divisor) == sum - wraps * divisor
 }
 
-// From any stop, the item's run of stops is here, or else there's none before the nearest runs.
-proof fn a_loop_shows_whole_items_in_runs(carousel: Carousel, index: Count, stop: Int) {
-  spec step = carousel.step()
-
-  require carousel.loops, index < carousel.item_count
-  require (stop * step).abs() <= far_offset + step
-
-  spec stops_ahead = (index - stop).floor_mod(carousel.item_count)
-  spec behind = stop + stops_ahead - carousel.item_count
-  spec ahead = stop + stops_ahead - carousel.pattern.large_count + 1
-  claim if stops_ahead < carousel.pattern.large_count {
-    carousel.rests_at(stop * step) and carousel.shows_in_full(index, stop * step)
-  } else {
-    carousel.rests_at(behind * step)
-      and carousel.shows_in_full(index, behind * step)
-      and carousel.rests_at(ahead * step)
-      and carousel.shows_in_full(index, ahead * step)
-  }
-
-  claim every rest: Int {
-    if stops_ahead >= carousel.pattern.large_count
-        and carousel.rests_at(rest)
-        and behind * step < rest < ahead * step {
-      not carousel.shows_in_full(index, rest)
-    }
-  } by {
-    if stops_ahead >= carousel.pattern.large_count
-        and carousel.rests_at(rest)
-        and behind * step < rest < ahead * step {
-      laps = (index - stop).floor_div(carousel.item_count)
-
-      // The run ahead ends at a stop where the item is the first large one.
-      floor_division_is_unique(stop + stops_ahead, carousel.item_count, -laps, index)
-      no_rest_between_two_runs_shows_the_item(carousel, index, stop + stops_ahead, rest)
-    }
-  }
-
-  if stops_ahead < carousel.pattern.large_count {
-    what_a_stop_shows_in_full(carousel, index, stop)
-  } else {
-    what_a_stop_shows_in_full(carousel, index, behind)
-    what_a_stop_shows_in_full(carousel, index, ahead)
-    remainder_moves(index - stop, stop - behind, carousel.item_count)
-    remainder_moves(index - stop, stop - ahead, carousel.item_count)
-  }
-}
-
-// A run ends at the stop where the item is the first large one.
-proof fn no_rest_between_two_runs_shows_the_item(
-  carousel: Carousel,
-  index: Count,
-  run_end: Int,
-  rest: Int,
-) {
+proof fn a_run_starts_and_ends_at_rests(carousel: Carousel, index: Count, end: Int) {
   spec step = carousel.step()
   spec count = carousel.item_count
 
-  require carousel.loops, run_end.floor_mod(count) == index, carousel.rests_at(rest)
-  require (run_end - count) * step < rest < (run_end - carousel.pattern.large_count + 1) * step
+  require carousel.loops, end.floor_mod(count * step) == index * step
 
-  claim not carousel.shows_in_full(index, rest)
+  claim end % step == 0 and (end - (carousel.pattern.large_count - 1) * step) % step == 0
 
-  // The item is too many stops ahead to be large, and less than a lap.
-  stop = rest.floor_div(step)
-  prove run_end - count < stop <= run_end - carousel.pattern.large_count
-  floor_division_is_unique(index - stop, count, -run_end.floor_div(count), run_end - stop)
-  just_the_large_slots_show_whole_items(carousel, index, rest)
+  stop = index + end.floor_div(count * step) * count
+  floor_division_is_unique(end, step, stop, 0)
+  floor_division_is_unique(
+    end - (carousel.pattern.large_count - 1) * step,
+    step,
+    stop - carousel.pattern.large_count + 1,
+    0,
+  )
+}
+
+// An item is at full size for the rests that lead up to one where it's the first large one, and for
+// those that are whole laps from them.
+proof fn a_loop_shows_whole_items_in_runs(carousel: Carousel, index: Count, end: Int, rest: Int) {
+  spec step = carousel.step()
+  spec count = carousel.item_count
+
+  require carousel.loops, index < count, end.floor_mod(count * step) == index * step
+  require Int.min_value() <= rest <= Int.max_value()
+
+  claim if carousel.rests_at(rest) {
+    carousel.shows_in_full(index, rest)
+      == ((end - rest).floor_mod(count * step) <= (carousel.pattern.large_count - 1) * step)
+  }
+
+  if carousel.rests_at(rest) {
+    stops = index - rest.floor_div(step)
+    laps = end.floor_div(count * step) + stops.floor_div(count)
+    floor_division_is_unique(end - rest, count * step, laps, stops.floor_mod(count) * step)
+    just_the_large_slots_show_whole_items(carousel, index, rest)
+  }
 }
 
 proof fn what_a_stop_shows_in_full(carousel: Carousel, index: Count, stop: Int) {
@@ -605,10 +576,41 @@ proof fn a_rest_lights_its_dot(carousel: Carousel, rest: Int) {
   }
 }
 
-// Of offsets that are whole laps apart, the nearest is the one within half a lap.
-proof fn half_a_lap_is_nearest(offset: Int, other: Int, from: Int, lap: Int) {
-  require lap > 0, -lap < 2 * (offset - from) <= lap
-  claim if offset.floor_mod(lap) == other.floor_mod(lap) { is_preferred(offset, over: other, from) }
+// `lit` is the dot's own rest, or in a loop any that's whole laps from it.
+proof fn a_dot_is_lit_once_in_a_lap(carousel: Carousel, dot: Count, lit: Int, rest: Int) {
+  spec step = carousel.step()
+
+  require dot < carousel.dot_count(), Int.min_value() <= rest <= Int.max_value()
+  require dot * step == if carousel.lap() is some(lap) { lit.floor_mod(lap) } else { lit }
+
+  claim carousel.rests_at(lit)
+  claim if carousel.rests_at(rest) {
+    (carousel.current_index(rest) == dot)
+      == if carousel.lap() is some(lap) { (lit - rest).floor_mod(lap) == 0 } else { rest == lit }
+  }
+
+  if carousel.lap() is some(lap) {
+    a_run_starts_and_ends_at_rests(carousel, dot, lit)
+    a_rest_lights_its_dot(carousel, rest)
+    remainder_moves(lit - rest.floor_div(lap) * lap, -rest.floor_mod(lap), lap)
+    floor_division_is_unique(
+      lit - rest.floor_div(lap) * lap,
+      lap,
+      lit.floor_div(lap) - rest.floor_div(lap),
+      dot * step,
+    )
+  }
+}
+
+// Of runs that are whole laps apart, take the one whose middle is within half a lap. An offset in
+// any other is no nearer than one of this one's ends.
+proof fn no_other_run_is_nearer(end: Int, length: Int, lap: Int, from: Int, other: Int) {
+  require 0 <= length < lap, -lap < 2 * (end - from) - length <= lap
+  claim if (end - other).floor_mod(lap) <= length {
+    end - length <= other <= end
+      or is_preferred(end, over: other, from)
+      or is_preferred(end - length, over: other, from)
+  }
 }
 
 // The promises and fit.stet each work out the room in their own way.
