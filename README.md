@@ -231,7 +231,7 @@ demo/main.stet draws the strip at a series of offsets. Its arguments are the con
     tmp/demo 600 7 loop > tmp/loop.svg
 
 ## What's proved
-These hold for all valid options, every offset and every focus, whether or not the strip loops. The claims are in carousel.stet, promises.stet, focus.stet and proved.stet, and use some terms that pattern.stet and lemmas.stet define.
+These hold for all valid options, every offset and every focus, whether or not the strip loops. The claims are in carousel.stet, promises.stet, focus.stet and proved.stet, and use some terms that terms.stet and pattern.stet define.
 
 Filling the container:
 - At every rest, the visible items and their gaps add up exactly to the container's width, and none is cut off. That needs enough items to span the container at the preferred large width. With fewer, they all keep that width, and the strip doesn't scroll.

@@ -5,13 +5,15 @@
 // `max_offset()`. Any other offset shows the same as the nearer of those two, unless the strip
 // loops. Then it has no ends, and every offset counts.
 //
-// layout.stet explains the words stop, slot, index, position and rank.
+// layout.stet explains the words stop, slot, index, position and rank, and terms.stet defines what
+// the claims use. The rules that compare several calls are in proved.stet.
 
 pub module
 
 must not panic
 
-part layout, lemmas, promises, proved
+part layout, promises, proved, terms
+part lemmas/arithmetic, lemmas/edges, lemmas/motion, lemmas/new, lemmas/positions, lemmas/rests
 
 import ./fit
 import ./focus as subject
@@ -29,10 +31,6 @@ pub type Gap = slots.Gap
 pub type Length = slots.Length
 
 pub data Rect { x: Int, y: Int, width: Int, height: Int }
-
-pub spec fn Rect.is_inside(self, width: Int, height: Int) -> Bool {
-  0 <= @x < @x + @width <= width and 0 <= @y < @y + @height <= height
-}
 
 // An item that's in view. Its content is always laid out at the pattern's large width, and cropped
 // to its frame. To draw it, copy the content's `mask` to the container's `visible`.
@@ -99,38 +97,6 @@ pub fn Carousel.new(options: Options) -> Carousel fails InvalidOptions {
   proof fit_agrees_on_the_room(options)
   proof no_step_is_under_the_widest_crossing(carousel)
   carousel
-}
-
-pub spec fn Carousel.is_filled(self) -> Bool { @pattern.width() == @container_width }
-
-pub spec fn Carousel.rests_at(self, offset: Int) -> Bool {
-  (@loops or 0 <= offset <= @max_offset()) and offset % @step() == 0
-}
-
-// How many items are to the left of this one. In a looping strip, the item in the first slot at the
-// rest behind leads them all, and the first item follows the last.
-pub spec fn Carousel.rank(self, index: Int, offset: Int) -> Int {
-  if not @loops { return index }
-  (index + @pattern.usual_shift() - offset.floor_div(@step())).floor_mod(@item_count)
-}
-
-// An offset, moved by whole laps into the first lap if it's very far from zero.
-pub spec fn Carousel.brought_near(self, offset: Int) -> Int {
-  if @lap() is some(lap) and offset.abs() > 4_000_000_000_000_000_000 {
-    offset.floor_mod(lap)
-  } else {
-    offset
-  }
-}
-
-pub spec fn Carousel.shows_in_full(self, index: Int, offset: Int) -> Bool {
-  @item(index, offset) is some(item) and item.mask.width == @pattern.large_width
-}
-
-// Whether an offset is nearer to `from` than another one is, or as near and no earlier.
-pub spec fn is_preferred(offset: Int, over: Int, from: Int) -> Bool {
-  distance = (offset - from).abs()
-  distance < (over - from).abs() or (distance == (over - from).abs() and offset >= over)
 }
 
 // The items that are in view, from left to right, each cropped around its middle. It spends no time
