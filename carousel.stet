@@ -147,14 +147,14 @@ pub fn Carousel.visible_items(self, offset: Int) -> List<Item> {
         and @rank(item.index, offset) < position - @leftmost_position(@stop_behind(offset))
     }
 
-    // So the items so far are in the order of their ranks.
+    // Each new item's rank is above all those so far, so adding it keeps them in order.
     invariant every i in 1..items.size {
       @rank(items[i - 1].index, offset) < @rank(items[i].index, offset)
     }
 
     invariant every item in items { item.frame.x + item.frame.width <= @edge(position, offset) }
 
-    // So each new item is to the right of them all, and can't be one of them.
+    // Each new item starts at that edge, so it's to the right of them all and can't be one of them.
     invariant every later in 0..items.size {
       every earlier in 0..later {
         items[earlier].index != items[later].index

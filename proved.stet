@@ -5,6 +5,7 @@ part of carousel
 
 // Overlap.
 
+// An item starts at least a gap after any whose rank is lower, and just one gap after its neighbor.
 pub proof fn items_never_overlap(carousel: Carousel, offset: Int, earlier: Count, later: Count) {
   spec apart = carousel.rank(later, offset) - carousel.rank(earlier, offset)
 
@@ -25,7 +26,7 @@ pub proof fn items_never_overlap(carousel: Carousel, offset: Int, earlier: Count
   )
 }
 
-// Whatever the ranks are, no two items share any space.
+// The same without ranks, so that it holds even if `rank` is wrong: no two items share any space.
 pub proof fn any_two_items_are_apart(carousel: Carousel, offset: Int, one: Count, other: Count) {
   require one < other < carousel.item_count
 
@@ -131,7 +132,8 @@ pub proof fn slivers_hint_at_hidden_items(carousel: Carousel, offset: Int) {
   first = carousel.first_slot_position(stop)
   last = first + carousel.pattern.slot_count() - 1
 
-  // The first and last slots are at the container's edges.
+  // The first and last slots are at the container's edges, so an item is hidden just when it's
+  // outside them. Then that side has enough items for its sliver to stay where it usually is.
   slots_span_the_pattern(carousel, offset)
   slots.slot_has_its_width(carousel.pattern, carousel.shift(stop), 0)
   slots.slot_has_its_width(carousel.pattern, carousel.shift(stop), last - first)
@@ -142,7 +144,7 @@ pub proof fn slivers_hint_at_hidden_items(carousel: Carousel, offset: Int) {
     only_whole_items_show_at_rest(carousel, index, offset)
   }
 
-  // The hints are the items in the first and last slots.
+  // Each `any` needs an index, and these are those of the items in the first and last slots.
   a_rest_is_at_a_stop(carousel, offset)
   if carousel.loops {
     each_position_has_an_item(carousel, first, offset)
@@ -150,8 +152,6 @@ pub proof fn slivers_hint_at_hidden_items(carousel: Carousel, offset: Int) {
   }
 
   prove if carousel.frame(carousel.index_at(first), offset) is some(frame) { frame.x == 0 }
-
-  // As the first slot touches the left edge, the last one touches the right.
   prove if carousel.frame(carousel.index_at(last), offset) is some(frame) {
     frame.x + frame.width == carousel.pattern.width()
   }
@@ -183,8 +183,8 @@ pub proof fn items_never_jump(carousel: Carousel, index: Count, from: Int, to: I
   }
 }
 
-// There's no exception for what's in view, even at the seam. A unit of scrolling moves an item by
-// at most a unit, and shows or hides at most a unit of one that comes or goes.
+// A loop's one jump is never seen. A unit of scrolling moves an item that's in view by at most a
+// unit, and shows or hides at most a unit of one that comes or goes.
 pub proof fn nothing_in_view_jumps(carousel: Carousel, index: Count, offset: Int, focus: Focus) {
   require index < carousel.item_count, offset < Int.max_value()
 
@@ -207,8 +207,8 @@ pub proof fn nothing_in_view_jumps(carousel: Carousel, index: Count, offset: Int
   }
 }
 
-// The one jump. A unit before a rest, the leftmost item is within a unit of a sliver's place beyond
-// the left edge. At the rest it's hidden, and last in the queue.
+// This is that jump. A unit before a rest, the leftmost item is within a unit of a sliver's place
+// beyond the left edge. At the rest it's hidden, and last in the queue.
 pub proof fn the_item_that_has_left_joins_the_queue(carousel: Carousel, index: Count, rest: Int) {
   require carousel.loops, carousel.rests_at(rest), rest > Int.min_value()
   require index < carousel.item_count, carousel.rank(index, rest - 1) == 0
@@ -351,10 +351,10 @@ pub proof fn the_strip_does_not_stall(carousel: Carousel, a: Count, b: Count, c:
   claim farthest > 1
   claim if b < c { max(farthest, carousel.move_after(c)) >= difference }
 
-  // Each short step is a different medium slot crossing, and a pattern has few of those.
+  // Each short step is a different medium slot crossing, and `has_few_mediums` limits those.
   a_step_moves_by_the_slot_that_crosses(carousel, a)
   a_step_moves_by_the_slot_that_crosses(carousel, b)
-  a_step_moves_by_the_slot_that_crosses(carousel, c)  // The third step is no different.
+  a_step_moves_by_the_slot_that_crosses(carousel, c)
 }
 
 // Cropping.
@@ -431,6 +431,8 @@ pub proof fn hidden_items_wait_as_slivers_on_the_right(
 
 // Resizing.
 
+// The place is the first large item at the nearest rest. It's the first large one after a resize
+// too, unless too few items follow it.
 pub proof fn resizing_keeps_the_place(strip: Carousel, resized: Carousel, offset: Int) {
   spec stop = strip.nearest_rest(offset) / strip.step()
   spec place = if strip.loops { stop.floor_mod(strip.item_count) } else { stop }

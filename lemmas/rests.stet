@@ -133,7 +133,7 @@ proof fn a_rest_lights_its_dot(carousel: Carousel, rest: Int) {
   }
 }
 
-// `lit` is the dot's own rest, or in a loop any that's whole laps from it.
+// Given one rest that lights a dot, the others that do are whole laps from it.
 proof fn a_dot_is_lit_once_in_a_lap(carousel: Carousel, dot: Count, lit: Int, rest: Int) {
   spec step = carousel.step()
 
