@@ -62,7 +62,6 @@ fn best_even_share(request: Request, slivers: UpToTwo, rival: Pattern) -> Patter
 
   var best = rival
   for slots in fewest..min(fewest + 2, request.item_count - slivers) + 1 {
-    invariant is_no_worse(request, best, rival)
     invariant every larges: Count {
       if slivers == wanted_slivers(request) and leaves_room_for(request, larges, 0) {
         best.large_width == request.large_width or larges >= slots
@@ -97,7 +96,6 @@ inline fn best_giving_way(
 
   var best = rival
   for slots in fewest..min(fewest + 1, request.item_count - slivers) + 1 {
-    invariant is_no_worse(request, best, rival)
     invariant every larges: Count {
       if slivers == wanted_slivers(request) and leaves_room_for(request, larges, mediums) {
         best.large_width == request.large_width or larges + mediums >= slots

@@ -68,7 +68,6 @@ inline fn Carousel.end_of_nearest_run(self, end: Int, length: Int, from: Int) ->
 
   lap = @lap() else return end
   laps = (@search_start(from) - end + (lap + length) / 2).floor_div(lap)
-  proof floor_division_is_unique(end + laps * lap, lap, laps, end)
   end + laps * lap
 }
 

@@ -144,7 +144,7 @@ pub proof fn slivers_hint_at_hidden_items(carousel: Carousel, offset: Int) {
     only_whole_items_show_at_rest(carousel, index, offset)
   }
 
-  // Each `any` needs an index, and these are those of the items in the first and last slots.
+  // Each `any` needs an index. The first slot's item is the one for the left edge.
   a_rest_is_at_a_stop(carousel, offset)
   if carousel.loops {
     each_position_has_an_item(carousel, first, offset)
@@ -152,6 +152,8 @@ pub proof fn slivers_hint_at_hidden_items(carousel: Carousel, offset: Int) {
   }
 
   prove if carousel.frame(carousel.index_at(first), offset) is some(frame) { frame.x == 0 }
+
+  // The slots span the pattern, so the last slot's item is the one for the right edge.
   prove if carousel.frame(carousel.index_at(last), offset) is some(frame) {
     frame.x + frame.width == carousel.pattern.width()
   }
@@ -351,9 +353,11 @@ pub proof fn the_strip_does_not_stall(carousel: Carousel, a: Count, b: Count, c:
   claim farthest > 1
   claim if b < c { max(farthest, carousel.move_after(c)) >= difference }
 
-  // Each short step is a different medium slot crossing, and `has_few_mediums` limits those.
+  // A short step is a medium slot crossing, and only one of those is within a unit of large.
   a_step_moves_by_the_slot_that_crosses(carousel, a)
   a_step_moves_by_the_slot_that_crosses(carousel, b)
+
+  // A third short step would need a third medium slot, which `has_few_mediums` rules out.
   a_step_moves_by_the_slot_that_crosses(carousel, c)
 }
 

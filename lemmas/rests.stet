@@ -70,15 +70,6 @@ proof fn a_run_starts_and_ends_at_rests(carousel: Carousel, index: Count, end: I
   require carousel.loops, end.floor_mod(count * step) == index * step
 
   claim end % step == 0 and (end - (carousel.pattern.large_count - 1) * step) % step == 0
-
-  stop = index + end.floor_div(count * step) * count
-  floor_division_is_unique(end, step, stop, 0)
-  floor_division_is_unique(
-    end - (carousel.pattern.large_count - 1) * step,
-    step,
-    stop - carousel.pattern.large_count + 1,
-    0,
-  )
 }
 
 // An item is at full size for the rests that lead up to one where it's the first large one, and for
@@ -147,7 +138,6 @@ proof fn a_dot_is_lit_once_in_a_lap(carousel: Carousel, dot: Count, lit: Int, re
   }
 
   if carousel.lap() is some(lap) {
-    a_run_starts_and_ends_at_rests(carousel, dot, lit)
     a_rest_lights_its_dot(carousel, rest)
     remainder_moves(lit - rest.floor_div(lap) * lap, -rest.floor_mod(lap), lap)
     floor_division_is_unique(
