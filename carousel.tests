@@ -1,21 +1,19 @@
-import ./samples { Sample, phone, thumbnails }
-
-// It has three large slots, a medium one and two slivers.
-const tablet = Options { ..phone, container_width: 840 }
+import ./samples { Sample, banners, desktop, fitted, gallery, largest, most, phone, thumbnails }
 
 test "the strip rests once for each item that can be the first large one" {
-  expect Carousel(tablet).resting_offsets() == [0, 208, 416, 624, 832, 1040]
-  expect Carousel(tablet).max_offset() == 1040
-  expect Carousel(Options { ..tablet, item_count: each(0..=4) }).resting_offsets() == [0]
+  width = each(840, 1000)  // Both have three large slots.
+  expect fitted(phone, width).resting_offsets() == [0, 208, 416, 624, 832, 1040]
+  expect fitted(phone, width).max_offset() == 1040
+  expect fitted(Options { ..phone, item_count: each(0..=4) }, width).resting_offsets() == [0]
 }
 
 test "bad options are refused" {
   expect Carousel(Options { ..phone, item_count: -1 }) fails :out_of_range(_)
-  expect Carousel(Options { ..phone, container_width: 0 }) fails :out_of_range(_)
+  expect fitted(phone, 0) fails :out_of_range(_)
 }
 
 test "an item is brought to full size by the shortest scroll" {
-  carousel = Carousel(tablet)
+  carousel = fitted(phone, each(840, 1000))
   expect carousel.rest_for(4) == 416
   expect carousel.rest_for(4, from: 600) == 624
   expect carousel.rest_for(4, from: 1040) == 832
@@ -35,7 +33,7 @@ test "after a pull past an end, the way back leads to that end" {
 }
 
 test "the nearest, next and previous rests match a search of them all" (sample: Sample) {
-  carousel = Carousel(sample.options())
+  carousel = sample.with_ends()
   rests = carousel.resting_offsets()
   end = carousel.max_offset()
   for offset in -2 * carousel.step()..=end + 2 * carousel.step() {
@@ -46,7 +44,7 @@ test "the nearest, next and previous rests match a search of them all" (sample: 
 }
 
 test "the rest for an item matches a search of those that show it in full" (sample: Sample) {
-  carousel = Carousel(sample.options())
+  carousel = sample.with_ends()
   for index in 0..carousel.item_count {
     rests = carousel.resting_offsets().filter(rest => {
       carousel.item(index, rest)?.visible.width == carousel.pattern.large_width
@@ -95,7 +93,7 @@ test "an offset beyond an end is taken as that end" {
 }
 
 test "one unit of scrolling moves each edge left by at most one unit" (sample: Sample) {
-  carousel = Carousel(sample.options())
+  carousel = sample.with_ends()
   for offset in -1..=carousel.max_offset() {
     after = frames(carousel, offset + 1)
     for index, frame in frames(carousel, offset) {
@@ -140,7 +138,7 @@ test "a hidden item has a frame but isn't visible, and a missing one has neither
 }
 
 test "the visible items match a look at every item" (sample: Sample) {
-  carousel = Carousel(sample.options())
+  carousel = sample.with_ends()
   indexes = List.filled_by(carousel.item_count, index => index)
   for offset in 0..=carousel.max_offset() {
     expect carousel.visible_items(offset)
@@ -162,11 +160,8 @@ test "every container from a watch to a desktop is filled at every rest" {
 }
 
 test "the largest options work at both ends and in the middle" {
-  most = 1_000_000_000
   carousel = Carousel(Options {
-    item_count: most,
-    container_width: most,
-    item_height: most,
+    ..largest,
     large_width: each(most / 7, most),
     small_width: each(1, most / 8),
     gap: each(0, most / 9, most),
@@ -180,15 +175,10 @@ test "the largest options work at both ends and in the middle" {
   expect carousel.rest_after_resize(carousel, offset) == offset
 }
 
-// A gallery of 20 pictures.
-fn gallery(container_width: Int, large_width: Int = 200, item_count: Int = 20) -> Carousel {
-  Carousel(Options { ..phone, item_count, container_width, large_width })
-}
-
 test "widening a window a unit at a time leaves the strip where it was" {
-  var strip = gallery(840), offset = 2080
+  var strip = fitted(gallery, 840), offset = 2080
   for container_width in [841, 842, 843, 844, 845, 846, 846] {
-    resized = gallery(container_width)
+    resized = fitted(gallery, container_width)
     offset = resized.rest_after_resize(strip, offset)
     expect offset == 2080
     strip = resized
@@ -196,24 +186,31 @@ test "widening a window a unit at a time leaves the strip where it was" {
 }
 
 test "a resize starts from the nearest rest, and a tie goes to the later one" {
-  expect [2080, 2183, 2184, -5].map(offset => gallery(360).rest_after_resize(gallery(840), offset))
-    == [1840, 1840, 2024, 0]
+  expect [2080, 2183, 2184, -5].map(
+    offset => fitted(gallery, 360).rest_after_resize(fitted(gallery, 840), offset)
+  ) == [1840, 1840, 2024, 0]
 }
 
 test "a resize takes the last rest if too few pictures follow, and that becomes the place" {
-  expect gallery(840).rest_after_resize(gallery(400), 2080) == 2080
-  expect gallery(840).rest_after_resize(gallery(400), 3952) == 3536
-  expect gallery(400).rest_after_resize(gallery(840), 3536) == 3536
+  expect fitted(gallery, 840).rest_after_resize(fitted(gallery, 400), 2080) == 2080
+  expect fitted(gallery, 840).rest_after_resize(fitted(gallery, 400), 3952) == 3536
+  expect fitted(gallery, 400).rest_after_resize(fitted(gallery, 840), 3536) == 3536
 }
 
 test "a resize that also removes the picture at the place takes the last rest" {
-  expect gallery(400, item_count: 5).rest_after_resize(gallery(400), 2080) == 832
-  expect gallery(400, item_count: 0).rest_after_resize(gallery(400), 2080) == 0
+  expect Carousel(Options { ..gallery, item_count: 5 })
+      .rest_after_resize(fitted(gallery, 400), 2080)
+    == 832
+  expect Carousel(Options { ..gallery, item_count: 0 })
+      .rest_after_resize(fitted(gallery, 400), 2080)
+    == 0
 }
 
 test "with no pictures, a resize leads to 0" {
   offset = each(Int.min_value(), 0, 2080, Int.max_value())
-  expect gallery(840, item_count: 0).rest_after_resize(gallery(400, item_count: 0), offset) == 0
+  expect fitted(Options { ..gallery, item_count: 0 }, 840)
+      .rest_after_resize(Carousel(Options { ..gallery, item_count: 0 }), offset)
+    == 0
 }
 
 // Reads the first large picture off what's shown.
@@ -224,18 +221,18 @@ fn first_large(carousel: Carousel, offset: Int) -> Int? {
 
 test "the strip is at its first picture before the start, and its last after the end" {
   expect Carousel(phone).current_index(-105) == 0 and Carousel(phone).current_index(5000) == 7
-  expect gallery(400, item_count: 0).current_index(each(-1, 0, 5000)) is none
+  expect Carousel(Options { ..gallery, item_count: 0 }).current_index(each(-1, 0, 5000)) is none
 }
 
 test "the strip is at the first large picture of the nearest rest" (sample: Sample) {
-  carousel = Carousel(sample.options())
+  carousel = sample.with_ends()
   for offset in -2..=carousel.max_offset() + 2 {
     expect carousel.current_index(offset) == first_large(carousel, carousel.nearest_rest(offset))
   }
 }
 
 test "between any two sizes, the first large picture stays first if it can" (a: Sample, b: Sample) {
-  strip = Carousel(a.options())
+  strip = a.with_ends()
   resized = Carousel(Options { ..b.options(), item_count: a.item_count })
   for offset in -2..=strip.max_offset() + 2 {
     place = first_large(strip, strip.nearest_rest(offset))
@@ -245,12 +242,12 @@ test "between any two sizes, the first large picture stays first if it can" (a: 
 }
 
 test "a phone gets a sliver at each edge, even if the large width suits a desktop" {
-  carousel = gallery(360, large_width: 640)
+  carousel = fitted(Options { ..gallery, large_width: 640 }, 360)
   expect widths_in_view(carousel, 0) == [264, 40, 40]
   expect carousel.next_rest(0) == 272 and widths_in_view(carousel, 272) == [40, 264, 40]
   expect carousel.max_offset() == 5168 and widths_in_view(carousel, 5168) == [40, 40, 264]
 
-  wider = gallery(390, large_width: 640)
+  wider = fitted(Options { ..gallery, large_width: 640 }, 390)
   expect widths_in_view(wider, wider.next_rest(0)) == [40, 294, 40]
 }
 
@@ -264,23 +261,27 @@ test "a sliver is used as soon as it leaves the least large width" {
     (436, [340, 40, 40]),
   )
 
-  expect widths_in_view(gallery(container_width, large_width: 640), 0) == widths
+  expect widths_in_view(fitted(Options { ..gallery, large_width: 640 }, container_width), 0)
+    == widths
 }
 
 test "at an edge that has no sliver, an item shrinks to one as it slides out" {
-  carousel = gallery(215)
+  carousel = fitted(gallery, 215)
   expect [0, 100, 175].map(offset => frames(carousel, offset)[0])
     == [span(0, 167), span(-27, 94), span(-48, 40)]
 }
 
 test "slivers always leave one picture for the large slot" {
-  expect widths_in_view(gallery(360, large_width: 640, item_count: 3), 0) == [264, 40, 40]
-  expect widths_in_view(gallery(360, large_width: 640, item_count: 2), 0) == [312, 40]
-  expect widths_in_view(gallery(360, large_width: 640, item_count: 1), 0) == [360]
+  expect widths_in_view(fitted(Options { ..gallery, large_width: 640, item_count: 3 }, 360), 0)
+    == [264, 40, 40]
+  expect widths_in_view(fitted(Options { ..gallery, large_width: 640, item_count: 2 }, 360), 0)
+    == [312, 40]
+  expect widths_in_view(fitted(Options { ..gallery, large_width: 640, item_count: 1 }, 360), 0)
+    == [360]
 }
 
 test "a small medium width is the least large width" {
-  expect [216, 215, 167].map(container_width => widths_in_view(gallery(container_width), 0))
+  expect [216, 215, 167].map(container_width => widths_in_view(fitted(gallery, container_width), 0))
     == [[120, 40, 40], [167, 40], [167]]
 }
 
@@ -293,7 +294,7 @@ test "at every rest, an edge that hides pictures has a sliver if there's room" {
   least_large = min(medium_width, 3 * (small_width + gap))
 
   for container_width in 1..=120 {
-    carousel = Carousel(Options { ..options, container_width })
+    carousel = fitted(options, container_width)
     has_room_for_one = container_width - (small_width + gap) >= least_large
     has_room_for_two = container_width - 2 * (small_width + gap) >= least_large
     for offset in carousel.resting_offsets() {
@@ -317,7 +318,7 @@ fn moves(carousel: Carousel) -> List<Int> {
 }
 
 test "a row that's a few units short of all large slots doesn't stall near its ends" {
-  carousel = Carousel(Options { ..thumbnails, container_width: 1264 })
+  carousel = fitted(thumbnails, 1264)
   expect moves(carousel) == [65] + List.filled(9, 129) + [17, 65]
   expect widths_in_view(carousel, 0) == List.filled(8, 121) + [104, 56, 56]
 }
@@ -328,7 +329,7 @@ test "in any container, at most two presses of next move the strip by little" {
   options = Options { ..phone, item_count: each(5, 20), large_width, medium_width, small_width }
 
   for container_width in 240..=1920 {
-    carousel = Carousel(Options { ..options, container_width })
+    carousel = fitted(options, container_width)
     distances = moves(carousel)
     expect distances.count(distance => distance < carousel.pattern.large_width - small_width) <= 2
     expect distances.count(distance => distance <= 1) <= 1
@@ -336,13 +337,13 @@ test "in any container, at most two presses of next move the strip by little" {
 }
 
 test "the press that brings the last picture out of its sliver moves the strip" {
-  carousel = Carousel(Options { ..thumbnails, container_width: 367 })
+  carousel = fitted(thumbnails, 367)
   expect moves(carousel).last_items(3) == [135, 23, 71]
   expect widths_in_view(carousel, 0) == [127, 104, 56, 56]
 }
 
 test "a step may be exactly the least step" {
-  carousel = Carousel(Options { ..thumbnails, container_width: 360 })
+  carousel = fitted(thumbnails, 360)
   expect widths_in_view(carousel, 0) == [120, 104, 56, 56] and moves(carousel).min() == 16
 }
 
@@ -353,9 +354,8 @@ test "items that only just overflow keep their one tiny step" {
 
 test "close sizes with many slots keep their tiny step, unless the unit is finer" {
   pixels = Options { ..phone, item_count: 50, large_width: 64, small_width: 48 }
-  expect moves(Carousel(Options { ..pixels, container_width: 1183 })).min() == 1
-  expect widths_in_view(Carousel(Options { ..pixels, container_width: 1272 }), 0)
-    == List.filled(16, 65) + [48, 48]
+  expect moves(fitted(pixels, 1183)).min() == 1
+  expect widths_in_view(fitted(pixels, 1272), 0) == List.filled(16, 65) + [48, 48]
 
   finer = Carousel(Options {
     ..pixels,
@@ -392,9 +392,6 @@ test "no press of next is under the least step, in any container from a phone to
 
   for container_width in 240..=1920 { expect_no_tiny_step(Options { ..options, container_width }) }
 }
-
-// Rests are 208 apart, and a lap is 1664.
-const banners = Options { ..phone, loops: true }
 
 // The index and width of each picture in view.
 fn shown(carousel: Carousel, offset: Int) -> List<(Int, Int)> {
@@ -445,7 +442,7 @@ test "as many pictures as slots don't loop" {
 }
 
 test "asking to loop keeps the pattern, and changes nothing without a spare item" (sample: Sample) {
-  plain = Carousel(sample.options())
+  plain = sample.with_ends()
   asked = Carousel(Options { ..sample.options(), loops: true })
   expect asked.pattern == plain.pattern
   if sample.item_count > plain.pattern.slot_count() {
@@ -468,13 +465,6 @@ test "the greatest offset and the greatest count loop too" {
       .visible_items(0)
       .map(item => item.index)
     == [999_999_999, 0, 1, 2]
-}
-
-// A strip that's asked to loop, and nearly always has enough items to.
-fn Sample.looping(self) -> Carousel {
-  slot_count = Carousel(Options { ..@options(), item_count: 1000 }).pattern.slot_count()
-  item_count = if slot_count < 14 { max(@item_count, slot_count + 1) } else { @item_count }
-  Carousel(Options { ..@options(), item_count, loops: true })
 }
 
 test "a loop shows the middle of a long strip that repeats its pictures" (sample: Sample) {
@@ -510,7 +500,7 @@ test "a picture is brought to full size by the shorter way around" {
   expect carousel.rest_for(1, from: 3328) == 3536
   expect carousel.rest_for(each(-1, 8), from: 0) is none
 
-  wide = Carousel(Options { ..banners, container_width: 1000 })
+  wide = Carousel(Options { ..desktop, loops: true })
   expect [2, 5, 6].map(index => wide.rest_for(index, from: 0)) == [0, 624, -416]
 }
 
@@ -555,11 +545,8 @@ test "only an offset that's very far from zero is moved into the first lap" {
 }
 
 test "the largest options loop, at any offset" {
-  most = 1_000_000_000
   carousel = Carousel(Options {
-    item_count: most,
-    container_width: most,
-    item_height: most,
+    ..largest,
     large_width: each(most / 7, most),
     small_width: each(1, most / 8),
     gap: each(0, most),
@@ -577,23 +564,20 @@ test "the largest options loop, at any offset" {
   expect carousel.dot_count() == most and carousel.current_index(tapped) == index
 }
 
-fn banners_in(container_width: Int, item_count: Int = 8) -> Carousel {
-  Carousel(Options { ..banners, item_count, container_width })
-}
-
 test "a resize keeps the picture, whether it keeps, starts or stops the looping" {
-  strip = banners_in(400)
-  expect banners_in(420).rest_after_resize(strip, -208) == -208
-  expect banners_in(360).rest_after_resize(strip, -208) == 1288
-  expect banners_in(1280).lap() is none and banners_in(1280).rest_after_resize(strip, -208) == 624
-  expect banners_in(400, item_count: 5).rest_after_resize(strip, -208) == 832
-  expect banners_in(360).rest_after_resize(banners_in(1280), 416) == 368
+  strip = fitted(banners, 400)
+  expect fitted(banners, 420).rest_after_resize(strip, -208) == -208
+  expect fitted(banners, 360).rest_after_resize(strip, -208) == 1288
+  expect fitted(banners, 1280).lap() is none
+    and fitted(banners, 1280).rest_after_resize(strip, -208) == 624
+  expect Carousel(Options { ..banners, item_count: 5 }).rest_after_resize(strip, -208) == 832
+  expect fitted(banners, 360).rest_after_resize(fitted(banners, 1280), 416) == 368
 }
 
 test "a resize only stays in its lap if the count and the distance between rests are the same" {
-  strip = banners_in(400)
-  expect banners_in(1000).rest_after_resize(strip, 3500) == 3536
-  expect banners_in(400, item_count: 9).rest_after_resize(strip, 3500) == 208
+  strip = fitted(banners, 400)
+  expect fitted(banners, 1000).rest_after_resize(strip, 3500) == 3536
+  expect Carousel(Options { ..banners, item_count: 9 }).rest_after_resize(strip, 3500) == 208
   expect Carousel(phone).rest_after_resize(strip, 3500) == 208
 
   // The lap is as long, but it's divided among more pictures.
@@ -601,22 +585,25 @@ test "a resize only stays in its lap if the count and the distance between rests
   expect finer.lap() == strip.lap() and finer.rest_after_resize(strip, 3500) == 104
 
   // The end of a lap is nearest to the first picture.
-  expect banners_in(360).rest_after_resize(strip, 1663) == 0
+  expect fitted(banners, 360).rest_after_resize(strip, 1663) == 0
 }
 
 test "a resize at a very far rest leads to the same one in the first lap" {
-  expect banners_in(420).rest_after_resize(banners_in(400), far - 160) == far - 160
-  expect banners_in(420).rest_after_resize(banners_in(400), far + 48) == 1456
+  expect fitted(banners, 420).rest_after_resize(fitted(banners, 400), far - 160) == far - 160
+  expect fitted(banners, 420).rest_after_resize(fitted(banners, 400), far + 48) == 1456
 }
 
 test "a resize between a loop and no pictures leads to 0" {
-  expect banners_in(400).rest_after_resize(banners_in(400, item_count: 0), 416) == 0
-  expect banners_in(400, item_count: 0).rest_after_resize(banners_in(400), -208) == 0
+  expect fitted(banners, 400).rest_after_resize(Carousel(Options { ..banners, item_count: 0 }), 416)
+    == 0
+  expect Carousel(Options { ..banners, item_count: 0 })
+      .rest_after_resize(fitted(banners, 400), -208)
+    == 0
 }
 
 test "a resize to or from a loop matches a search for the picture" (a: Sample, b: Sample) {
-  strip = each(a.looping(), Carousel(a.options()))
-  resized = each(a.looping(), b.looping(), Carousel(b.options()))
+  strip = each(a.looping(), a.with_ends())
+  resized = each(a.looping(), b.looping(), b.with_ends())
   has_same_rests = strip.lap() is not none
     and resized.lap() is not none
     and (strip.item_count, strip.step()) == (resized.item_count, resized.step())
@@ -634,39 +621,31 @@ test "a resize to or from a loop matches a search for the picture" (a: Sample, b
   }
 }
 
-fn thumbnails_in(container_width: Int) -> Carousel {
-  Carousel(Options { ..thumbnails, container_width })
-}
-
 test "the row keeps one large slot through a drag, apart from an exact fit" {
   for width in 360..=383 {
-    expect widths_in_view(thumbnails_in(width), 0)
+    expect widths_in_view(fitted(thumbnails, width), 0)
       == if width == 376 { [120, 120, 56, 56] } else { [width - 240, 104, 56, 56] }
   }
 
   for width in 385..=403 {
-    expect widths_in_view(thumbnails_in(width), 0) == [width - 288, 72, 72, 56, 56]
+    expect widths_in_view(fitted(thumbnails, width), 0) == [width - 288, 72, 72, 56, 56]
   }
 }
 
 test "five pictures don't start and stop looping through a drag" {
   options = Options { ..thumbnails, item_count: 5, loops: true }
-  for container_width in 360..=383 {
-    expect Carousel(Options { ..options, container_width }).lap() is not none
-  }
+  for container_width in 360..=383 { expect fitted(options, container_width).lap() is not none }
 
-  for container_width in 385..=403 {
-    expect Carousel(Options { ..options, container_width }).lap() is none
-  }
+  for container_width in 385..=403 { expect fitted(options, container_width).lap() is none }
 }
 
 test "widening a unit at a time stays at the last picture" {
-  expect thumbnails_in(367).max_offset() == 2565
-  expect thumbnails_in(368).rest_after_resize(thumbnails_in(367), 2565) == 2584
-  expect thumbnails_in(369).rest_after_resize(thumbnails_in(368), 2584) == 2603
+  expect fitted(thumbnails, 367).max_offset() == 2565
+  expect fitted(thumbnails, 368).rest_after_resize(fitted(thumbnails, 367), 2565) == 2584
+  expect fitted(thumbnails, 369).rest_after_resize(fitted(thumbnails, 368), 2584) == 2603
 
   (width, offset) = each((367, 2565), (368, 2584), (369, 2603))
-  expect thumbnails_in(width).current_index(offset) == 19
+  expect fitted(thumbnails, width).current_index(offset) == 19
 }
 
 // This says nothing of how a pattern is chosen, so it would notice any rule that caused a flicker.
@@ -730,7 +709,7 @@ test "a crop's start is rounded down" {
 }
 
 test "a focus is a percentage of the actual large width" {
-  carousel = Carousel(Options { ..phone, container_width: 360 })
+  carousel = fitted(phone, 360)
   expect carousel.pattern.large_width == 176 and carousel.frame(3, 0) == span(320, 40)
   expect crop(carousel, 3, 0, focus: 33) == (38, 40, 282)
   expect crop(carousel, 3, 0, focus: 67) == (97, 40, 223)
@@ -764,7 +743,7 @@ test "a focus brings no hidden or missing picture into view" {
 }
 
 test "a crop matches a search of those inside the picture" (sample: Sample, focus: Focus) {
-  carousel = each(Carousel(sample.options()), sample.looping())
+  carousel = each(sample.with_ends(), sample.looping())
   large_width = carousel.pattern.large_width
   for offset in -1..=carousel.max_offset() + carousel.step() {
     for plain in carousel.visible_items(offset) {
@@ -785,23 +764,11 @@ test "a crop matches a search of those inside the picture" (sample: Sample, focu
 }
 
 test "the largest options are cropped around a focus" {
-  most = 1_000_000_000
-  carousel = Carousel(Options {
-    item_count: most,
-    container_width: most,
-    item_height: most,
-    large_width: most,
-    small_width: 2,
-    loops: true,
-  })
-
+  carousel = Carousel(Options { ..largest, loops: true })
   expect carousel.pattern.large_width == 999_999_996
   expect [0, 99, 100].map(focus => crop(carousel, most - 1, 0, focus).0)
     == [0, 989_999_995, 999_999_994]
 }
-
-// It has three large slots.
-const desktop = Options { ..phone, container_width: 1000 }
 
 test "there's a page dot for each rest, and a tap lights it" {
   carousel = Carousel(desktop)
@@ -828,7 +795,7 @@ test "in a loop, a page dot leads the shorter way around, and a tie goes to the 
 }
 
 test "the page dots match a search of the rests that light them" (sample: Sample) {
-  carousel = each(Carousel(sample.options()), sample.looping())
+  carousel = each(sample.with_ends(), sample.looping())
   lap = carousel.lap() else 0
   rests = [-2, -1, 0, 1, 2].flat_map(n => carousel.resting_offsets().map(rest => n * lap + rest))
   expect Set.of(rests.filter_map(rest => carousel.current_index(rest)))
@@ -850,14 +817,14 @@ test "a new gap keeps the picture, and moves the offset" {
 }
 
 test "a container that's narrower than a sliver shows pictures at its own width" {
-  carousel = Carousel(Options { ..phone, container_width: 30 })
+  carousel = fitted(phone, 30)
   expect carousel.resting_offsets() == [0, 38, 76, 114, 152, 190, 228, 266]
   expect carousel.visible_items(19).map(item => (item.index, item.frame, item.mask))
     == [(0, span(-19, 30), span(19, 11)), (1, span(19, 30), span(0, 11))]
 }
 
 test "a container that falls in a gap shows nothing" {
-  carousel = Carousel(Options { ..phone, container_width: 1 })
+  carousel = fitted(phone, 1)
   expect shown(carousel, 0) == [(0, 1)] and shown(carousel, 9) == [(1, 1)]
   expect carousel.visible_items(each(1, 8)).is_empty()
 }
@@ -880,13 +847,13 @@ test "in an odd lap, one way around to a page dot is always the shorter" {
 }
 
 test "a strip with too few pictures to loop has the page dots of one with ends" {
-  carousel = Carousel(Options { ..banners, container_width: 1280 })
+  carousel = fitted(banners, 1280)
   expect carousel.lap() is none and carousel.dot_count() == 4 and carousel.current_index(5000) == 3
   expect carousel.rest_for_dot(0, from: 5000) == 0 and carousel.rest_for_dot(4, from: 5000) is none
 }
 
 test "a loop's two medium slots flank the large one" {
-  carousel = Carousel(Options { ..banners, container_width: 561 })
+  carousel = fitted(banners, 561)
   expect shown(carousel, 0) == [(6, 40), (7, 125), (0, 200), (1, 124), (2, 40)]
   expect starts(carousel, 0) == [0, 48, 181, 389, 521]
 }

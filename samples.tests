@@ -1,7 +1,8 @@
-// Options that the tests share.
+// Options and carousels that the tests share.
 
-import ./options { Options }
+import ./carousel { Carousel, Options }
 
+// The row is 200, 96, 40, 40, and the rests are 208 apart, up to 1456.
 pub const phone = Options {
   item_count: 8,
   container_width: 400,
@@ -11,7 +12,30 @@ pub const phone = Options {
   gap: 8,
 }
 
-pub const thumbnails = Options { ..phone, item_count: 20, large_width: 120, small_width: 56 }
+// It has three large slots.
+pub const desktop = Options { ..phone, container_width: 1000 }
+
+pub const gallery = Options { ..phone, item_count: 20 }
+pub const thumbnails = Options { ..gallery, large_width: 120, small_width: 56 }
+
+// A lap is 1664.
+pub const banners = Options { ..phone, loops: true }
+
+// The largest length or count.
+pub const most = 1_000_000_000
+
+pub const largest = Options {
+  item_count: most,
+  container_width: most,
+  item_height: most,
+  large_width: most,
+  small_width: 2,
+}
+
+// A carousel with these options, in a container of another width.
+pub fn fitted(options: Options, container_width: Int) -> Carousel {
+  Carousel(Options { ..options, container_width })
+}
 
 // Generates valid options that are small enough to try at every offset.
 pub data Sample {
@@ -34,4 +58,13 @@ pub fn Sample.options(self) -> Options {
     small_width: @small_width,
     gap: @gap,
   }
+}
+
+pub fn Sample.with_ends(self) -> Carousel { Carousel(@options()) }
+
+// A strip that's asked to loop, and nearly always has enough items to.
+pub fn Sample.looping(self) -> Carousel {
+  slot_count = Carousel(Options { ..@options(), item_count: 1000 }).pattern.slot_count()
+  item_count = if slot_count < 14 { max(@item_count, slot_count + 1) } else { @item_count }
+  Carousel(Options { ..@options(), item_count, loops: true })
 }
