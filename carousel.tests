@@ -32,26 +32,43 @@ test "after a pull past an end, the way back leads to that end" {
   expect looping.next_rest(-50) == 0 and looping.previous_rest(-50) == -208
 }
 
-test "the nearest, next and previous rests match a search of them all" (sample: Sample) {
-  carousel = sample.with_ends()
+// Offsets that reach two steps beyond each end, or beyond a lap in each direction.
+fn offsets_to_try(carousel: Carousel) -> List<Int> {
+  reach = (carousel.item_count + 2) * carousel.step()
+  List.filled_by(2 * reach + 1, n => n - reach)
+}
+
+// Every rest, or enough of a loop's to surround `offsets_to_try`.
+fn rests_to_search(carousel: Carousel) -> List<Int> {
   rests = carousel.resting_offsets()
-  end = carousel.max_offset()
-  for offset in -2 * carousel.step()..=end + 2 * carousel.step() {
-    expect carousel.nearest_rest(offset) == rests.min_by(rest => ((rest - offset).abs(), -rest))
-    expect carousel.next_rest(offset) == (rests.first_where(rest => rest > offset) else end)
-    expect carousel.previous_rest(offset) == (rests.last_where(rest => rest < offset) else 0)
+  lap = carousel.lap() else return rests
+  [-3, -2, -1, 0, 1, 2, 3].flat_map(laps => rests.map(rest => laps * lap + rest))
+}
+
+// A tie goes to the later one.
+fn nearest(rests: [Int], from: Int) -> Int? { rests.min_by(rest => ((rest - from).abs(), -rest)) }
+
+test "the nearest, next and previous rests match a search of them all" (sample: Sample) {
+  carousel = each(sample.with_ends(), sample.looping())
+  rests = rests_to_search(carousel)
+  for offset in offsets_to_try(carousel) {
+    expect carousel.nearest_rest(offset) == nearest(rests, offset)
+    expect carousel.next_rest(offset)
+      == (rests.first_where(rest => rest > offset) else rests.last())
+    expect carousel.previous_rest(offset)
+      == (rests.last_where(rest => rest < offset) else rests.first())
   }
 }
 
 test "the rest for an item matches a search of those that show it in full" (sample: Sample) {
-  carousel = sample.with_ends()
+  carousel = each(sample.with_ends(), sample.looping())
   for index in 0..carousel.item_count {
-    rests = carousel.resting_offsets().filter(rest => {
+    in_full = rests_to_search(carousel).filter(rest => {
       carousel.item(index, rest)?.visible.width == carousel.pattern.large_width
     })
 
-    for from in -2..=carousel.max_offset() + 2 {
-      expect carousel.rest_for(index, from) == rests.min_by(rest => ((rest - from).abs(), -rest))
+    for from in offsets_to_try(carousel) {
+      expect carousel.rest_for(index, from) == nearest(in_full, from)
     }
   }
 }
@@ -225,19 +242,9 @@ test "the strip is at its first picture before the start, and its last after the
 }
 
 test "the strip is at the first large picture of the nearest rest" (sample: Sample) {
-  carousel = sample.with_ends()
-  for offset in -2..=carousel.max_offset() + 2 {
+  carousel = each(sample.with_ends(), sample.looping())
+  for offset in offsets_to_try(carousel) {
     expect carousel.current_index(offset) == first_large(carousel, carousel.nearest_rest(offset))
-  }
-}
-
-test "between any two sizes, the first large picture stays first if it can" (a: Sample, b: Sample) {
-  strip = a.with_ends()
-  resized = Carousel(Options { ..b.options(), item_count: a.item_count })
-  for offset in -2..=strip.max_offset() + 2 {
-    place = first_large(strip, strip.nearest_rest(offset))
-    same_place = resized.resting_offsets().first_where(rest => first_large(resized, rest) == place)
-    expect resized.rest_after_resize(strip, offset) == (same_place else resized.max_offset())
   }
 }
 
@@ -504,29 +511,6 @@ test "a picture is brought to full size by the shorter way around" {
   expect [2, 5, 6].map(index => wide.rest_for(index, from: 0)) == [0, 624, -416]
 }
 
-test "a loop's rests match a search of those in the laps around" (sample: Sample) {
-  carousel = sample.looping()
-  lap = carousel.lap() else return
-  rests = [-2, -1, 0, 1, 2].flat_map(n => carousel.resting_offsets().map(rest => n * lap + rest))
-  for offset in -lap - 1..=lap + 1 {
-    nearest = rests.min_by(rest => ((rest - offset).abs(), -rest)) else panic("no rests")
-    expect carousel.nearest_rest(offset) == nearest
-    expect carousel.next_rest(offset) == rests.first_where(rest => rest > offset)
-    expect carousel.previous_rest(offset) == rests.last_where(rest => rest < offset)
-    expect carousel.current_index(offset) == first_large(carousel, nearest)
-  }
-
-  for index in 0..carousel.item_count {
-    in_full = rests.filter(rest => {
-      carousel.item(index, rest)?.visible.width == carousel.pattern.large_width
-    })
-
-    for from in -lap - 1..=lap + 1 {
-      expect carousel.rest_for(index, from) == in_full.min_by(rest => ((rest - from).abs(), -rest))
-    }
-  }
-}
-
 const far = 4_000_000_000_000_000_000
 
 test "only an offset that's very far from zero is moved into the first lap" {
@@ -601,23 +585,28 @@ test "a resize between a loop and no pictures leads to 0" {
     == 0
 }
 
-test "a resize to or from a loop matches a search for the picture" (a: Sample, b: Sample) {
-  strip = each(a.looping(), a.with_ends())
-  resized = each(a.looping(), b.looping(), b.with_ends())
-  has_same_rests = strip.lap() is not none
-    and resized.lap() is not none
-    and (strip.item_count, strip.step()) == (resized.item_count, resized.step())
+test "a resize matches a search for the rest that keeps the picture first" (a: Sample, b: Sample) {
+  strip = each(a.with_ends(), a.looping())
+  offsets = offsets_to_try(strip)
+  places = offsets.map(offset => first_large(strip, strip.nearest_rest(offset)) else 0)
 
-  reach = (strip.item_count + 1) * strip.step()
-  for offset in -reach..=reach {
-    place = first_large(strip, strip.nearest_rest(offset)) else 0
-    same_place = resized.resting_offsets().first_where(rest => first_large(resized, rest) == place)
-    expect resized.rest_after_resize(strip, offset)
-      == if has_same_rests {
-        strip.nearest_rest(offset)
-      } else {
-        same_place else resized.max_offset()
-      }
+  with_same_count = Sample { ..b, item_count: a.item_count }
+  for resized in [with_same_count.with_ends(), b.with_ends(), a.looping(), b.looping()] {
+    has_same_rests = strip.lap() is not none
+      and resized.lap() is not none
+      and (strip.item_count, strip.step()) == (resized.item_count, resized.step())
+
+    rests = resized.resting_offsets()
+    firsts = rests.map(rest => first_large(resized, rest))
+    for n, offset in offsets {
+      same_place = firsts.find_where(first => first == places[n]).map(at => rests[at])
+      expect resized.rest_after_resize(strip, offset)
+        == if has_same_rests {
+          strip.nearest_rest(offset)
+        } else {
+          same_place else resized.max_offset()
+        }
+    }
   }
 }
 
@@ -796,15 +785,14 @@ test "in a loop, a page dot leads the shorter way around, and a tie goes to the 
 
 test "the page dots match a search of the rests that light them" (sample: Sample) {
   carousel = each(sample.with_ends(), sample.looping())
-  lap = carousel.lap() else 0
-  rests = [-2, -1, 0, 1, 2].flat_map(n => carousel.resting_offsets().map(rest => n * lap + rest))
+  rests = rests_to_search(carousel)
   expect Set.of(rests.filter_map(rest => carousel.current_index(rest)))
     == Set.of(List.filled_by(carousel.dot_count(), dot => dot))
 
   for dot in -1..=carousel.item_count {
     lit = rests.filter(rest => carousel.current_index(rest) == dot)
-    for from in -lap - 2..=max(lap, carousel.max_offset()) + 2 {
-      expect carousel.rest_for_dot(dot, from) == lit.min_by(rest => ((rest - from).abs(), -rest))
+    for from in offsets_to_try(carousel) {
+      expect carousel.rest_for_dot(dot, from) == nearest(lit, from)
     }
   }
 }
