@@ -1,4 +1,5 @@
 import ./samples { Sample, banners, desktop, fitted, gallery, largest, most, phone, thumbnails }
+import ./shown { frames, widths_in_view }
 
 test "the strip rests once for each item that can be the first large one" {
   width = each(840, 1000)  // Both have three large slots.
@@ -71,16 +72,6 @@ test "the rest for an item matches a search of those that show it in full" (samp
       expect carousel.rest_for(index, from) == nearest(in_full, from)
     }
   }
-}
-
-fn frames(carousel: Carousel, offset: Int) -> List<Rect> {
-  List.filled_by(carousel.item_count, index => carousel.frame(index, offset) else panic("no frame"))
-}
-
-fn widths_in_view(carousel: Carousel, offset: Int) -> List<Int> {
-  frames(carousel, offset)
-    .filter(frame => frame.x < carousel.container_width and frame.x + frame.width > 0)
-    .map(frame => frame.width)
 }
 
 test "items move through the slots, and the pattern shifts near each end" {
@@ -258,38 +249,10 @@ test "a phone gets a sliver at each edge, even if the large width suits a deskto
   expect widths_in_view(wider, wider.next_rest(0)) == [40, 294, 40]
 }
 
-test "a sliver is used as soon as it leaves the least large width" {
-  (container_width, widths): (Int, List<Int>) = each(
-    (191, [191]),
-    (192, [144, 40]),
-    (239, [191, 40]),
-    (240, [144, 40, 40]),
-    (435, [339, 40, 40]),
-    (436, [340, 40, 40]),
-  )
-
-  expect widths_in_view(fitted(Options { ..gallery, large_width: 640 }, container_width), 0)
-    == widths
-}
-
 test "at an edge that has no sliver, an item shrinks to one as it slides out" {
   carousel = fitted(gallery, 215)
   expect [0, 100, 175].map(offset => frames(carousel, offset)[0])
     == [span(0, 167), span(-27, 94), span(-48, 40)]
-}
-
-test "slivers always leave one picture for the large slot" {
-  expect widths_in_view(fitted(Options { ..gallery, large_width: 640, item_count: 3 }, 360), 0)
-    == [264, 40, 40]
-  expect widths_in_view(fitted(Options { ..gallery, large_width: 640, item_count: 2 }, 360), 0)
-    == [312, 40]
-  expect widths_in_view(fitted(Options { ..gallery, large_width: 640, item_count: 1 }, 360), 0)
-    == [360]
-}
-
-test "a small medium width is the least large width" {
-  expect [216, 215, 167].map(container_width => widths_in_view(fitted(gallery, container_width), 0))
-    == [[120, 40, 40], [167, 40], [167]]
 }
 
 test "at every rest, an edge that hides pictures has a sliver if there's room" {
@@ -401,7 +364,7 @@ test "no press of next is under the least step, in any container from a phone to
 }
 
 // The index and width of each picture in view.
-fn shown(carousel: Carousel, offset: Int) -> List<(Int, Int)> {
+fn pictures(carousel: Carousel, offset: Int) -> List<(Int, Int)> {
   carousel.visible_items(offset).map(item => (item.index, item.frame.width))
 }
 
@@ -412,8 +375,8 @@ fn starts(carousel: Carousel, offset: Int) -> List<Int> {
 test "in a looping strip, the first picture follows the last" {
   carousel = Carousel(banners)
   expect carousel.lap() == 1664
-  expect shown(carousel, each(0, 1664, -1664)) == [(7, 40), (0, 200), (1, 96), (2, 40)]
-  expect shown(carousel, each(1456, -208)) == [(6, 40), (7, 200), (0, 96), (1, 40)]
+  expect pictures(carousel, each(0, 1664, -1664)) == [(7, 40), (0, 200), (1, 96), (2, 40)]
+  expect pictures(carousel, each(1456, -208)) == [(6, 40), (7, 200), (0, 96), (1, 40)]
   expect carousel.resting_offsets() == [0, 208, 416, 624, 832, 1040, 1248, 1456]
   expect carousel.max_offset() == 1456
 }
@@ -425,7 +388,7 @@ test "a strip doesn't loop unless it's asked to" {
 
 test "the last picture gives way to the first like any other" {
   offset = each(1560, -104)
-  expect shown(Carousel(banners), offset) == [(6, 40), (7, 120), (0, 148), (1, 68), (2, 40)]
+  expect pictures(Carousel(banners), offset) == [(6, 40), (7, 120), (0, 148), (1, 68), (2, 40)]
   expect starts(Carousel(banners), offset) == [-24, 24, 152, 308, 384]
 }
 
@@ -444,7 +407,7 @@ test "one more picture than slots is enough to loop" {
 test "as many pictures as slots don't loop" {
   carousel = Carousel(Options { ..banners, item_count: 4 })
   expect carousel.lap() is none
-  expect shown(carousel, -208) == [(0, 200), (1, 96), (2, 40), (3, 40)]
+  expect pictures(carousel, -208) == [(0, 200), (1, 96), (2, 40), (3, 40)]
   expect carousel.next_rest(624) == 624
 }
 
@@ -462,7 +425,7 @@ test "asking to loop keeps the pattern, and changes nothing without a spare item
 test "a strip with room for one sliver loops" {
   carousel = Carousel(Options { ..banners, item_count: 3, container_width: 200 })
   expect carousel.lap() == 480
-  expect shown(carousel, -160) == [(2, 152), (0, 40)]
+  expect pictures(carousel, -160) == [(2, 152), (0, 40)]
   expect frames(carousel, 80) == [span(-24, 96), span(80, 96), span(184, 40)]
 }
 
@@ -610,24 +573,6 @@ test "a resize matches a search for the rest that keeps the picture first" (a: S
   }
 }
 
-test "the row keeps one large slot through a drag, apart from an exact fit" {
-  for width in 360..=383 {
-    expect widths_in_view(fitted(thumbnails, width), 0)
-      == if width == 376 { [120, 120, 56, 56] } else { [width - 240, 104, 56, 56] }
-  }
-
-  for width in 385..=403 {
-    expect widths_in_view(fitted(thumbnails, width), 0) == [width - 288, 72, 72, 56, 56]
-  }
-}
-
-test "five pictures don't start and stop looping through a drag" {
-  options = Options { ..thumbnails, item_count: 5, loops: true }
-  for container_width in 360..=383 { expect fitted(options, container_width).lap() is not none }
-
-  for container_width in 385..=403 { expect fitted(options, container_width).lap() is none }
-}
-
 test "widening a unit at a time stays at the last picture" {
   expect fitted(thumbnails, 367).max_offset() == 2565
   expect fitted(thumbnails, 368).rest_after_resize(fitted(thumbnails, 367), 2565) == 2584
@@ -635,33 +580,6 @@ test "widening a unit at a time stays at the last picture" {
 
   (width, offset) = each((367, 2565), (368, 2584), (369, 2603))
   expect fitted(thumbnails, width).current_index(offset) == 19
-}
-
-// This says nothing of how a pattern is chosen, so it would notice any rule that caused a flicker.
-test "only an exact fit differs from both neighboring containers, from a phone to a desktop" {
-  (large_width, small_width) = each((120, 56), (120, 40), (160, 56), (186, 56), (200, 40))
-  unit = each(1, 64)
-  options = Options {
-    ..phone,
-    item_count: each(5, 8, 20),
-    large_width: large_width * unit,
-    small_width: small_width * unit,
-    gap: 8 * unit,
-    loops: true,
-  }
-
-  carousels = List.filled_by(1680 * unit, n => {
-    Carousel(Options { ..options, container_width: 240 * unit + n })
-  })
-
-  // What a user would notice is the number of large slots, and whether the strip loops.
-  looks = carousels.map(carousel => (carousel.pattern.large_count, carousel.lap() is none))
-  for n in 1..looks.size - 1 {
-    if looks[n - 1] == looks[n + 1] and looks[n] != looks[n - 1] {
-      pattern = carousels[n].pattern
-      expect pattern.medium_count == 0 and pattern.large_width == options.large_width
-    }
-  }
 }
 
 // Where a picture's mask starts, how wide it is, and where its content is.
@@ -813,7 +731,7 @@ test "a container that's narrower than a sliver shows pictures at its own width"
 
 test "a container that falls in a gap shows nothing" {
   carousel = fitted(phone, 1)
-  expect shown(carousel, 0) == [(0, 1)] and shown(carousel, 9) == [(1, 1)]
+  expect pictures(carousel, 0) == [(0, 1)] and pictures(carousel, 9) == [(1, 1)]
   expect carousel.visible_items(each(1, 8)).is_empty()
 }
 
@@ -842,6 +760,6 @@ test "a strip with too few pictures to loop has the page dots of one with ends" 
 
 test "a loop's two medium slots flank the large one" {
   carousel = fitted(banners, 561)
-  expect shown(carousel, 0) == [(6, 40), (7, 125), (0, 200), (1, 124), (2, 40)]
+  expect pictures(carousel, 0) == [(6, 40), (7, 125), (0, 200), (1, 124), (2, 40)]
   expect starts(carousel, 0) == [0, 48, 181, 389, 521]
 }

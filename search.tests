@@ -84,8 +84,15 @@ fn may_be_shown(options: Options, shown: Choice) -> Bool {
     return shown.larges == 1 or shown.large_width == options.large_width
   }
 
-  least_step = min((options.large_width - preferred_medium(options)) / 2, difference / 4)
-  not shown.medium_widths.any(width => shown.large_width - width < least_step)
+  least = least_step(options, shown.large_width)
+  not shown.medium_widths.any(width => shown.large_width - width < least)
+}
+
+pub fn least_step(options: Options, large_width: Int) -> Int {
+  min(
+    (options.large_width - preferred_medium(options)) / 2,
+    (large_width - options.small_width) / 4,
+  )
 }
 
 // What a choice becomes once it has won. Slots that are a unit short are made large from the left,
