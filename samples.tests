@@ -24,6 +24,9 @@ pub const banners = Options { ..phone, loops: true }
 // The largest length or count.
 pub const most = 1_000_000_000
 
+// A loop's offset is moved into the first lap if it's any farther from zero than this.
+pub const far = 4_000_000_000_000_000_000
+
 pub const largest = Options {
   item_count: most,
   container_width: most,
@@ -67,4 +70,10 @@ pub fn Sample.looping(self) -> Carousel {
   slot_count = Carousel(Options { ..@options(), item_count: 1000 }).pattern.slot_count()
   item_count = if slot_count < 14 { max(@item_count, slot_count + 1) } else { @item_count }
   Carousel(Options { ..@options(), item_count, loops: true })
+}
+
+// Offsets that reach two steps beyond each end, or beyond a lap in each direction.
+pub fn offsets_to_try(carousel: Carousel) -> List<Int> {
+  reach = (carousel.item_count + 2) * carousel.step()
+  List.filled_by(2 * reach + 1, n => n - reach)
 }
